@@ -1,0 +1,3 @@
+# A Tower and Its Elevators
+
+A game for the terminal. SPEC.md describes it.

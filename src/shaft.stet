@@ -1,0 +1,41 @@
+// An elevator shaft, which holds one car.
+
+// Floors are counted from the ground, which is 0.
+pub type Floor = Size
+
+pub const ground: Floor = 0
+
+pub fn floor_name(floor: Floor) -> Text {
+  if floor == ground { "G" } else { "{floor}" }
+}
+
+// Space is measured in bays.
+pub table Model | bays: Size | capacity: Size {
+  local         | 1          | 12
+  express       | 2          | 24
+}
+
+// The floors that a car serves, from the bottom up.
+pub type Stops = List<Floor> where it.size >= 2 and every i in 1..it.size { it[i - 1] < it[i] }
+
+pub data Shaft { number: Size, model: Model, stops: Stops }
+
+pub fn Shaft.bottom(self) -> Floor { @stops[0] }
+
+pub fn Shaft.top(self) -> Floor { @stops[@stops.size - 1] }
+
+pub fn Shaft.passes(self, floor: Floor) -> Bool { @bottom() <= floor <= @top() }
+
+pub fn Shaft.bays_on(self, floor: Floor) -> Size {
+  if @passes(floor) { @model.bays } else { 0 }
+}
+
+// Shafts are named like the columns of a spreadsheet: A to Z, then AA.
+pub fn Shaft.name(self) -> Text { letters(@number) }
+
+fn letters(number: Size) -> Text {
+  last = "{Char(u8(number % 26) + 'A')}"
+  if number < 26 { last } else { letters(number / 26 - 1) + last }
+}
+
+expect [0, 25, 26, 27, 702].map(number => letters(number)) == ["A", "Z", "AA", "AB", "AAA"]

@@ -1,0 +1,75 @@
+// The building: its floors, and the space that shafts take from them.
+import ./shaft { Floor, Shaft, floor_name }
+
+pub const floor_bays = 20
+
+pub type Misfit = no_such_floor(Int) | no_room(Floor)
+
+pub Misfit is Shown {
+  fn text(self) -> Text {
+    match self {
+      :no_such_floor(floor) => "The tower has no floor {floor}."
+      :no_room(floor) => "There's no room for that on floor {floor_name(floor)}."
+    }
+  }
+}
+
+pub type Tower { pub readonly height: Floor, pub readonly shafts: List<Shaft> }
+  // No floor gives up more space than it has.
+  claim every floor: Floor { shaft_bays(@shafts, floor) <= floor_bays }
+  // No shaft sticks out of the roof.
+  claim every shaft in @shafts { shaft.top() <= @height }
+
+fn shaft_bays(shafts: [Shaft], floor: Floor) -> Int { shafts.sum(shaft => shaft.bays_on(floor)) }
+
+pub fn Tower.new(height: Floor) -> Tower { Tower { height, shafts: [] } }
+
+// Returns the bays that are left for offices.
+pub fn Tower.free_bays(self, floor: Floor) -> Int {
+  claim 0 <= result <= floor_bays
+
+  floor_bays - shaft_bays(@shafts, floor)
+}
+
+pub fn Tower.add_floors(edit self, count: Size) { @height += count }
+
+pub fn Tower.add_shaft(edit self, take shaft: Shaft) {
+  // The shaft takes the same space on every floor from its lowest stop to its highest, and no more.
+  claim if succeeds {
+    every floor: Floor {
+      (old self).free_bays(floor) - @free_bays(floor) == space_taken(old shaft, floor)
+    }
+  }
+
+  claim if fails { identical(self, old self) }
+
+  if shaft.top() > @height { fail Misfit.no_such_floor(shaft.top()) }
+  for floor in shaft.bottom()..shaft.top() + 1 {
+    if @free_bays(floor) < shaft.model.bays { fail Misfit.no_room(floor) }
+  }
+
+  @shafts.push(shaft)
+}
+
+pub fn Tower.remove_shaft(edit self, index: Size) -> Shaft {
+  require index < @shafts.size
+
+  // Every floor gets back just what the shaft took.
+  claim every floor: Floor {
+    @free_bays(floor) - (old self).free_bays(floor) == space_taken(result, floor)
+  }
+
+  @shafts.remove(index)
+}
+
+spec fn space_taken(shaft: Shaft, floor: Int) -> Int {
+  is_inside = shaft.stops[0] <= floor <= shaft.stops[shaft.stops.size - 1]
+  if is_inside { shaft.model.bays } else { 0 }
+}
+
+// Returns the lowest number that no shaft has.
+pub fn Tower.unused_number(self) -> Size {
+  var number: Size = 0
+  while @shafts.any(shaft => shaft.number == number) { number += 1 }
+  number
+}

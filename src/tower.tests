@@ -1,0 +1,31 @@
+import ./shaft { Model, Stops }
+
+fn Tower.add(edit self, model: Model, stops: Stops) {
+  @add_shaft(Shaft { number: @unused_number(), model, stops })
+}
+
+fn Tower.free_by_floor(self) -> List<Int> {
+  List.filled_by(@height + 1, floor => @free_bays(floor))
+}
+
+test "a shaft takes space on the floors that it skips, and none outside its run" {
+  var tower = Tower(5)
+  tower.add(:express, [0, 3])
+  tower.add(:local, [3, 4])
+  expect tower.free_by_floor() == [18, 18, 18, 17, 19, 20]
+
+  _ = tower.remove_shaft(0)
+  expect tower.free_by_floor() == [20, 20, 20, 19, 19, 20]
+  expect tower.unused_number() == 0
+}
+
+test "a shaft can't pass a full floor, or the roof" {
+  var tower = Tower(5)
+  for _ in 0..10 { tower.add(:express, [2, 3]) }
+  expect tower.add(:local, [0, 5]) fails :no_room(2)
+  expect tower.add(:local, [4, 6]) fails :no_such_floor(6)
+
+  tower.add_floors(1)
+  tower.add(:local, [4, 6])
+  expect tower.free_by_floor() == [20, 20, 0, 0, 19, 19, 19]
+}
