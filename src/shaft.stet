@@ -24,6 +24,8 @@ pub fn Shaft.bottom(self) -> Floor { @stops[0] }
 
 pub fn Shaft.top(self) -> Floor { @stops[@stops.size - 1] }
 
+pub fn Shaft.floors_passed(self) -> Int { @top() - @bottom() + 1 }
+
 pub fn Shaft.passes(self, floor: Floor) -> Bool { @bottom() <= floor <= @top() }
 
 pub fn Shaft.bays_on(self, floor: Floor) -> Size {

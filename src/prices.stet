@@ -1,0 +1,30 @@
+// What things cost, in whole dollars.
+import ./shaft { Floor, Model, Shaft }
+
+pub const starting_cash = 2_500_000
+
+pub fn dollars(amount: Int) -> Text {
+  if amount < 0 { "-${(-amount).with_commas()}" } else { "${amount.with_commas()}" }
+}
+
+// Each floor costs more than the one beneath it.
+pub fn floor_cost(floor: Floor) -> Size { 400_000 + 20_000 * floor }
+
+table car_cost(model: Model) -> Size {
+  :local   => 150_000
+  :express => 400_000
+}
+
+const cost_per_bay_cut = 12_000
+
+pub fn shaft_cost(shaft: Shaft) -> Size {
+  car_cost(shaft.model) + cost_per_bay_cut * shaft.model.bays * shaft.floors_passed()
+}
+
+// New stops are free. Only the floors that the shaft didn't pass before are paid for.
+pub fn rework_cost(before: Shaft, after: Shaft) -> Size {
+  shared = max(min(before.top(), after.top()) - max(before.bottom(), after.bottom()) + 1, 0)
+  cost_per_bay_cut * after.model.bays * (after.floors_passed() - shared)
+}
+
+expect [0, 1500, -1500].map(amount => dollars(amount)) == ["$0", "$1,500", "-$1,500"]
