@@ -1,9 +1,14 @@
-import ./picture
-import ./shaft { Shaft }
-import ./tower { Tower }
+// Plays the game on standard input and output, a line at a time.
+import io
+import ./session { Session }
 
 fn main() {
-  var tower = Tower(4)
-  tower.add_shaft(Shaft { number: 0, model: :local, stops: [0, 1, 2, 3, 4] })
-  Console.print(picture.draw(tower).trim_end())
+  var session = Session(), input = io.stdin()
+  Console.print(session.welcome())
+  while not session.is_over() {
+    Console.print("\n{session.prompt()}")
+    line = input.read_line() else return
+    text = line.utf8_lossy()
+    if not text.is_blank() { Console.print(session.respond(text)) }
+  }
 }

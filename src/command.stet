@@ -1,0 +1,88 @@
+// Reads the lines that the player types.
+import ./game { Order }
+import ./shaft { Floor, Stops, ground }
+import ./tower { Misfit }
+
+pub type Command = order(Order) | tower | help | quit
+
+pub table Verb | operands: Str   | purpose: Str {
+  build        | "[COUNT]"       | "add floors on top"
+  local        | "FLOORS"        | "add a shaft with a small car, as in: local G-6"
+  express      | "FLOORS"        | "add a wide shaft with a big, fast car: express G,12-16"
+  serve        | "SHAFTS FLOORS" | "choose where cars stop: serve A,B G,7-12"
+  remove       | "SHAFTS"        | "take shafts out, and get their space back"
+  tower        | ""              | "draw the tower"
+  help         | ""              | "list the commands"
+  quit         | ""              | "stop playing"
+}
+
+pub fn Verb.usage(self) -> Text { "{@name} {@operands}".trim() }
+
+pub type Mistake = unknown_verb | usage(Verb) | not_a_floor | too_few_stops
+
+pub Mistake is Shown {
+  fn text(self) -> Text {
+    match self {
+      :unknown_verb => "That isn't a command. Type help for the list."
+      :usage(verb) => "Usage: {verb.usage()} ({verb.purpose})"
+      :not_a_floor => "Write a floor as G or a number, and several as in G,4,7-12."
+      :too_few_stops => "A car needs at least two floors to stop at."
+    }
+  }
+}
+
+// `height` is the tower's. It's checked here so that a range is never spelled out past the roof.
+pub fn parse(line: Str, height: Floor) -> Command {
+  lowered = line.lower_ascii()
+  words = lowered.words().list()
+  first = words.first() else fail Mistake.unknown_verb
+  verb = Verb.from_name(first) else fail Mistake.unknown_verb
+  match (verb, words[1..]) {
+    (:build, []) => :order(:build(1))
+    (:build, [count]) => :order(:build(parse_count(count) else fail Mistake.usage(verb)))
+    (:local, [_, ..]) => :order(:add_shaft(:local, parse_stops(words[1..], height)))
+    (:express, [_, ..]) => :order(:add_shaft(:express, parse_stops(words[1..], height)))
+    (:serve, [names, _, ..]) =>
+      :order(:serve(shaft_names([names]), parse_stops(words[2..], height)))
+    (:remove, [_, ..]) => :order(:remove(shaft_names(words[1..])))
+    (:tower, []) => :tower
+    (:help, []) => :help
+    (:quit, []) => :quit
+    else => fail Mistake.usage(verb)
+  }
+}
+
+fn parse_number(word: Str) -> Size? { Size.of(try word.parse_digits(10)) }
+
+fn parse_count(word: Str) -> Size? {
+  count = try parse_number(word)
+  if count > 0 { count } else { none }
+}
+
+fn parse_floor(word: Str, height: Floor) -> Floor {
+  if word == "g" { return ground }
+  floor = parse_number(word) else fail Mistake.not_a_floor
+  if floor > height { fail Misfit.no_such_floor(floor) }
+  floor
+}
+
+// Commas and spaces both separate the items of a list.
+fn items(words: [Str]) -> List<Text> {
+  words.join(" ").replace(",", " ").words().map(item => Text(item))
+}
+
+fn parse_stops(words: [Str], height: Floor) -> Stops {
+  var floors = Set<Floor>()
+  for item in items(words) {
+    (first, last) = item.cut('-')
+    from = parse_floor(first, height)
+    to = parse_floor(last else first, height)
+    for floor in min(from, to)..=max(from, to) { floors.add(floor) }
+  }
+
+  Stops.of(floors.keys().sorted()) else fail Mistake.too_few_stops
+}
+
+fn shaft_names(words: [Str]) -> List<Text> {
+  Set.of(items(words).map(name => name.upper_ascii())).keys()
+}
