@@ -11,6 +11,8 @@ pub table Verb | operands: Str   | purpose: Str {
   express      | "FLOORS"        | "add a wide shaft with a big, fast car: express G,12-16"
   serve        | "SHAFTS FLOORS" | "choose where cars stop: serve A,B G,7-12"
   remove       | "SHAFTS"        | "take shafts out, and get their space back"
+  lobby        | "FLOOR"         | "add a transfer lobby, where people can change cars"
+  unlobby      | "FLOOR"         | "take a transfer lobby out"
   tower        | ""              | "draw the tower"
   help         | ""              | "list the commands"
   quit         | ""              | "stop playing"
@@ -45,6 +47,8 @@ pub fn parse(line: Str, height: Floor) -> Command {
     (:serve, [names, _, ..]) =>
       :order(:serve(shaft_names([names]), parse_stops(words[2..], height)))
     (:remove, [_, ..]) => :order(:remove(shaft_names(words[1..])))
+    (:lobby, [floor]) => :order(:add_lobby(parse_floor(floor, height)))
+    (:unlobby, [floor]) => :order(:remove_lobby(parse_floor(floor, height)))
     (:tower, []) => :tower
     (:help, []) => :help
     (:quit, []) => :quit

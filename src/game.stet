@@ -1,6 +1,6 @@
 // The player's business, and the orders that change it.
 import ./prices
-import ./shaft { Model, Shaft, Stops }
+import ./shaft { Floor, Model, Shaft, Stops }
 import ./tower { Tower }
 
 pub type Order =
@@ -8,6 +8,8 @@ pub type Order =
   | add_shaft(Model, Stops)
   | serve(shafts: List<Text>, Stops)
   | remove(shafts: List<Text>)
+  | add_lobby(Floor)
+  | remove_lobby(Floor)
 
 pub type Refusal = too_costly(cash: Int) | no_such_shaft(Text)
 
@@ -56,6 +58,14 @@ fn Game.carry_out(edit self, order: Order) -> Size {
     }
     :remove(names) => {
       for name in names { _ = @remove_shaft(name) }
+      0
+    }
+    :add_lobby(floor) => {
+      @tower.add_lobby(floor)
+      prices.lobby_cost
+    }
+    :remove_lobby(floor) => {
+      @tower.remove_lobby(floor)
       0
     }
   }

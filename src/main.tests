@@ -33,3 +33,12 @@ test "a refused order is explained, and changes nothing" with scenarios {
 test "nothing is read after quit" with scenarios {
   with_game(() => { expect play(["quit", "help"]).ends_with("Goodbye.\n") })
 }
+
+test "a transfer lobby opens the floors above it" with scenarios {
+  with_game(() => {
+    stacked = ["build 1", "local 4-5"]
+    expect play(stacked + ["tower"]).contains("NO WAY HERE")
+    expect not play(stacked + ["lobby 4", "tower"]).contains("NO WAY HERE")
+    expect play(stacked + ["lobby 4", "unlobby 4", "tower"]).contains("NO WAY HERE")
+  })
+}

@@ -1,5 +1,6 @@
 // Draws the tower from the side.
 import unicode
+import ./routes
 import ./shaft { Floor, Shaft, floor_name, ground }
 import ./tower { Tower }
 
@@ -10,10 +11,17 @@ pub fn draw(tower: Tower) -> Text {
     shafts = lanes.map(lane => draw_lane(lane, floor)).join(" ")
     bays = tower.free_bays(floor)
     space: List<Text> = if floor == ground { ["street"] } else { ["#".repeat(bays), "{bays}"] }
-    rows.push([floor_name(floor), shafts] + space)
+    rows.push([floor_name(floor), shafts] + space + [remarks(tower, floor)])
   }
 
   unicode.format_table(rows, [:right, :left, :left, :right])
+}
+
+fn remarks(tower: Tower, floor: Floor) -> Text {
+  var found = List<Text>()
+  if tower.lobbies.has(floor) { found.push("transfer lobby") }
+  if not routes.is_reachable(tower, floor) { found.push("NO WAY HERE") }
+  found.join(", ")
 }
 
 // Shafts that share no floor are drawn one above the other.

@@ -2,6 +2,7 @@
 import ./shaft { Floor, Model, Shaft }
 
 pub const starting_cash = 2_500_000
+pub const lobby_cost = 250_000
 
 pub fn dollars(amount: Int) -> Text {
   if amount < 0 { "-${(-amount).with_commas()}" } else { "${amount.with_commas()}" }

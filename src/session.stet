@@ -64,6 +64,8 @@ fn what_was_done(order: Order, _before: Game, after: Game) -> Text {
     }
     :serve(_, _) => "The stops are changed."
     :remove(names) => "Removed {names.join(", ")}."
+    :add_lobby(floor) => "People can now change cars on floor {floor}."
+    :remove_lobby(floor) => "Floor {floor} is all offices again."
   }
 }
 

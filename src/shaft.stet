@@ -28,6 +28,8 @@ pub fn Shaft.floors_passed(self) -> Int { @top() - @bottom() + 1 }
 
 pub fn Shaft.passes(self, floor: Floor) -> Bool { @bottom() <= floor <= @top() }
 
+pub fn Shaft.joins(self, from: Floor, to: Floor) -> Bool { @stops.has(from) and @stops.has(to) }
+
 pub fn Shaft.bays_on(self, floor: Floor) -> Size {
   if @passes(floor) { @model.bays } else { 0 }
 }

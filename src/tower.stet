@@ -1,34 +1,43 @@
-// The building: its floors, and the space that shafts take from them.
-import ./shaft { Floor, Shaft, floor_name }
+// The building: its floors, and the space that shafts and transfer lobbies take from them.
+import ./shaft { Floor, Shaft, floor_name, ground }
 
 pub const floor_bays = 20
+pub const lobby_bays = 3
 
-pub type Misfit = no_such_floor(Int) | no_room(Floor)
+pub type Misfit = no_such_floor(Int) | no_room(Floor) | already_a_lobby | no_transfer_lobby
 
 pub Misfit is Shown {
   fn text(self) -> Text {
     match self {
       :no_such_floor(floor) => "The tower has no floor {floor}."
       :no_room(floor) => "There's no room for that on floor {floor_name(floor)}."
+      :already_a_lobby => "People can already change cars there."
+      :no_transfer_lobby => "There's no transfer lobby there."
     }
   }
 }
 
-pub type Tower { pub readonly height: Floor, pub readonly shafts: List<Shaft> }
+pub type Tower {
+  pub readonly height: Floor,
+  pub readonly shafts: List<Shaft>,
+  pub readonly lobbies: List<Floor>,
+}
   // No floor gives up more space than it has.
-  claim every floor: Floor { shaft_bays(@shafts, floor) <= floor_bays }
+  claim every floor: Floor { used_bays(@shafts, @lobbies, floor) <= floor_bays }
   // No shaft sticks out of the roof.
   claim every shaft in @shafts { shaft.top() <= @height }
 
-fn shaft_bays(shafts: [Shaft], floor: Floor) -> Int { shafts.sum(shaft => shaft.bays_on(floor)) }
+fn used_bays(shafts: [Shaft], lobbies: [Floor], floor: Floor) -> Int {
+  shafts.sum(shaft => shaft.bays_on(floor)) + if lobbies.has(floor) { lobby_bays } else { 0 }
+}
 
-pub fn Tower.new(height: Floor) -> Tower { Tower { height, shafts: [] } }
+pub fn Tower.new(height: Floor) -> Tower { Tower { height, shafts: [], lobbies: [] } }
 
 // Returns the bays that are left for offices.
 pub fn Tower.free_bays(self, floor: Floor) -> Int {
   claim 0 <= result <= floor_bays
 
-  floor_bays - shaft_bays(@shafts, floor)
+  floor_bays - used_bays(@shafts, @lobbies, floor)
 }
 
 pub fn Tower.add_floors(edit self, count: Size) { @height += count }
@@ -72,4 +81,16 @@ pub fn Tower.unused_number(self) -> Size {
   var number: Size = 0
   while @shafts.any(shaft => shaft.number == number) { number += 1 }
   number
+}
+
+pub fn Tower.add_lobby(edit self, floor: Floor) {
+  if floor > @height { fail Misfit.no_such_floor(floor) }
+  if floor == ground or @lobbies.has(floor) { fail Misfit.already_a_lobby }
+  if @free_bays(floor) < lobby_bays { fail Misfit.no_room(floor) }
+  @lobbies.push(floor)
+}
+
+pub fn Tower.remove_lobby(edit self, floor: Floor) {
+  if not @lobbies.has(floor) { fail Misfit.no_transfer_lobby }
+  @lobbies.retain(lobby => lobby != floor)
 }

@@ -29,3 +29,17 @@ test "a shaft can't pass a full floor, or the roof" {
   tower.add(:local, [4, 6])
   expect tower.free_by_floor() == [20, 20, 0, 0, 19, 19, 19]
 }
+
+test "a transfer lobby takes space on its own floor" {
+  var tower = Tower(3)
+  tower.add_lobby(1)
+  expect tower.free_by_floor() == [20, 17, 20, 20]
+  expect tower.add_lobby(each(0, 1)) fails :already_a_lobby
+
+  for _ in 0..9 { tower.add(:express, [2, 3]) }
+  expect tower.add_lobby(2) fails :no_room(2)
+  expect tower.remove_lobby(2) fails :no_transfer_lobby
+
+  tower.remove_lobby(1)
+  expect tower.free_by_floor() == [20, 20, 2, 2]
+}

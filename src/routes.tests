@@ -1,0 +1,51 @@
+import ./sample { SampleTower, sample_height, tower_of }
+
+test "people change cars only at the ground and at transfer lobbies" {
+  var tower = tower_of(9, [(:express, [0, 5]), (:local, [5, 9]), (:local, [0, 2])])
+  expect not is_reachable(tower, 9)
+  expect find(tower, 5, 9) == [9]
+
+  tower.add_lobby(5)
+  expect find(tower, 9, 2) == [5, 0, 2]
+}
+
+test "of two lobbies, people use the one that isn't a detour" {
+  tower = tower_of(9, [(:express, [0, 4, 9]), (:local, [4, 5, 9])], [9, 4])
+  expect find(tower, 0, 5) == [4, 5]
+}
+
+// Tries every way of exactly this many rides.
+fn can_get(tower: Tower, from: Floor, to: Floor, rides: Int) -> Bool {
+  tower.shafts.filter(shaft => shaft.stops.has(from)).any(shaft => {
+    if rides == 1 { return shaft.stops.has(to) }
+    shaft.stops.any(stop => {
+      stop != from
+        and (stop == 0 or tower.lobbies.has(stop))
+        and can_get(tower, stop, to, rides - 1)
+    })
+  })
+}
+
+type AnyFloor = Int where 0 <= it <= sample_height
+
+test "a route is a real one, with the fewest rides" (
+  sample: SampleTower,
+  from: AnyFloor,
+  to: AnyFloor,
+) {
+  if from == to { return }
+  tower = sample.build()
+  fewest = [1, 2, 3, 4, 5, 6, 7].first_where(rides => can_get(tower, from, to, rides))
+  route = find(tower, from, to)
+  expect route.map(found => Int(found.size)) == fewest
+
+  var at: Floor = from
+  exits = route else return
+  for exit in exits {
+    expect at == from or at == 0 or tower.lobbies.has(at)
+    expect can_get(tower, at, exit, 1)
+    at = exit
+  }
+
+  expect at == to
+}

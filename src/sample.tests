@@ -1,0 +1,37 @@
+// Towers for tests.
+import ./shaft { Floor, Model, Shaft, Stops }
+import ./tower { Tower }
+
+pub fn tower_of(height: Floor, shafts: [(Model, Stops)], lobbies: [Floor] = []) -> Tower {
+  var tower = Tower(height)
+  for (model, stops) in shafts {
+    tower.add_shaft(Shaft { number: tower.unused_number(), model, stops })
+  }
+
+  for floor in lobbies { tower.add_lobby(floor) }
+  tower
+}
+
+// Generated towers are low, so that their shafts often meet.
+pub const sample_height = 7
+
+pub type Upstairs = Int where 1 <= it <= sample_height
+
+// Each bit of `stops` stands for a floor.
+pub data SampleShaft { model: Model, stops: u8 }
+pub type SampleShafts = List<SampleShaft> where it.size <= 8
+pub data SampleTower { shafts: SampleShafts, lobbies: List<Upstairs> }
+
+pub fn SampleTower.build(self) -> Tower {
+  shafts = @shafts.filter_map(shaft => (shaft.model, try Stops.of(floors_in(shaft.stops))))
+  tower_of(sample_height, shafts, Set.of(@lobbies.map(floor => Floor(floor))).keys())
+}
+
+fn floors_in(bits: u8) -> List<Floor> {
+  var floors = List<Floor>()
+  for floor in 0..=sample_height {
+    if ((bits >> floor) & 1) == 1 { floors.push(floor) }
+  }
+
+  floors
+}
