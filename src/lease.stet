@@ -1,0 +1,71 @@
+// Who rents which floors, and for how much.
+import ./shaft { Floor, ground }
+import ./tenant { Tenant }
+import ./tower { Misfit, Tower }
+
+// A tenant takes whole floors, from `floor` up, and pays for the bays that are left on them.
+pub data Lease { tenant: Tenant, floor: Floor }
+
+pub fn Lease.top(self) -> Floor { @floor + @tenant.floors - 1 }
+
+pub fn Lease.covers(self, floor: Floor) -> Bool { @floor <= floor < @floor + @tenant.floors }
+
+pub fn Lease.floors(self) -> List<Floor> { List.filled_by(@tenant.floors, i => @floor + i) }
+
+pub fn Lease.address(self) -> Text {
+  if @tenant.floors == 1 { "{@floor}" } else { "{@floor}-{@top()}" }
+}
+
+pub const premium_percent_per_floor = 4
+
+pub fn floor_rent(rate: Size, floor: Floor, bays: Size) -> Size {
+  rate * bays * (100 + premium_percent_per_floor * floor) / 100
+}
+
+// The same space pays more on a higher floor.
+pub proof fn higher_pays_more(rate: Size, low: Floor, high: Floor, bays: Size) {
+  require low < high and rate * bays >= 100
+  claim floor_rent(rate, low, bays) < floor_rent(rate, high, bays)
+}
+
+// Returns a year's rent, if the tenant is content.
+pub fn Lease.full_rent(self, tower: Tower) -> Size {
+  @floors().sum(floor => floor_rent(@tenant.rate, floor, tower.free_bays(floor)))
+}
+
+pub type LeaseProblem = on_the_ground | already_let(Floor) | not_let
+
+pub LeaseProblem is Shown {
+  fn text(self) -> Text {
+    match self {
+      :on_the_ground => "The ground floor isn't for rent."
+      :already_let(floor) => "Floor {floor} is already let."
+      :not_let => "Nobody rents that floor."
+    }
+  }
+}
+
+pub type RentRoll { pub readonly leases: List<Lease> }
+  // No floor is let twice.
+  claim every floor: Floor { @leases.count(lease => lease.covers(floor)) <= 1 }
+
+pub fn RentRoll.new() -> RentRoll { RentRoll { leases: [] } }
+
+pub fn RentRoll.on_floor(self, floor: Floor) -> read Lease? {
+  @leases.first_where(lease => lease.covers(floor))
+}
+
+pub fn RentRoll.sign(edit self, take lease: Lease, tower: Tower) {
+  if lease.floor == ground { fail LeaseProblem.on_the_ground }
+  if lease.top() > tower.height { fail Misfit.no_such_floor(lease.top()) }
+  for floor in lease.floor..lease.top() + 1 {
+    if @on_floor(floor) is not none { fail LeaseProblem.already_let(floor) }
+  }
+
+  @leases.push(lease)
+}
+
+pub fn RentRoll.end(edit self, floor: Floor) -> Lease {
+  index = @leases.find_where(lease => lease.covers(floor)) else fail LeaseProblem.not_let
+  @leases.remove(index)
+}
