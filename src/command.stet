@@ -3,7 +3,7 @@ import ./game { Order }
 import ./shaft { Floor, Stops, ground }
 import ./tower { Misfit }
 
-pub type Command = order(Order) | tower | help | quit
+pub type Command = order(Order) | tower | offers | tenants | help | quit
 
 pub table Verb | operands: Str   | purpose: Str {
   build        | "[COUNT]"       | "add floors on top"
@@ -13,6 +13,10 @@ pub table Verb | operands: Str   | purpose: Str {
   remove       | "SHAFTS"        | "take shafts out, and get their space back"
   lobby        | "FLOOR"         | "add a transfer lobby, where people can change cars"
   unlobby      | "FLOOR"         | "take a transfer lobby out"
+  sign         | "OFFER FLOOR"   | "let a floor, and those above it if the firm wants more"
+  evict        | "FLOOR"         | "buy out the tenant on a floor"
+  offers       | ""              | "list the firms that want space this year"
+  tenants      | ""              | "list your tenants and their habits"
   tower        | ""              | "draw the tower"
   help         | ""              | "list the commands"
   quit         | ""              | "stop playing"
@@ -49,6 +53,13 @@ pub fn parse(line: Str, height: Floor) -> Command {
     (:remove, [_, ..]) => :order(:remove(shaft_names(words[1..])))
     (:lobby, [floor]) => :order(:add_lobby(parse_floor(floor, height)))
     (:unlobby, [floor]) => :order(:remove_lobby(parse_floor(floor, height)))
+    (:sign, [offer, floor]) => {
+      number = parse_number(offer) else fail Mistake.usage(verb)
+      :order(:sign(number, parse_floor(floor, height)))
+    }
+    (:evict, [floor]) => :order(:evict(parse_floor(floor, height)))
+    (:offers, []) => :offers
+    (:tenants, []) => :tenants
     (:tower, []) => :tower
     (:help, []) => :help
     (:quit, []) => :quit

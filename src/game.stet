@@ -1,6 +1,9 @@
 // The player's business, and the orders that change it.
+import random { Rng }
+import ./lease { Lease, RentRoll }
 import ./prices
 import ./shaft { Floor, Model, Shaft, Stops }
+import ./tenant { Tenant }
 import ./tower { Tower }
 
 pub type Order =
@@ -10,27 +13,49 @@ pub type Order =
   | remove(shafts: List<Text>)
   | add_lobby(Floor)
   | remove_lobby(Floor)
+  | sign(offer: Size, Floor)
+  | evict(Floor)
 
-pub type Refusal = too_costly(cash: Int) | no_such_shaft(Text)
+pub type Refusal = too_costly(cash: Int) | no_such_shaft(Text) | no_such_offer(Size)
 
 pub Refusal is Shown {
   fn text(self) -> Text {
     match self {
       :too_costly(cash) => "That costs more than the {prices.dollars(cash)} you have."
       :no_such_shaft(name) => "There's no shaft {name}."
+      :no_such_offer(number) => "There's no offer {number}."
     }
   }
 }
 
-pub type Game { pub readonly cash: Int, pub readonly tower: Tower }
+pub type Game {
+  pub readonly seed: u32,
+  pub readonly cash: Int,
+  pub readonly tower: Tower,
+  pub readonly roll: RentRoll,
+  pub readonly offers: Map<Size, Tenant>,  // by a number that stays the same all year
+}
 
-pub fn Game.new() -> Game {
+pub fn Game.new(seed: u32) -> Game {
   var tower = Tower(4)
   tower.add_shaft(Shaft { number: 0, model: :local, stops: [0, 1, 2, 3, 4] }) catch _ {
     panic("an empty tower has room for a shaft")
   }
 
-  Game { cash: prices.starting_cash, tower }
+  var rng = random.new(seed)
+  Game {
+    seed,
+    cash: prices.starting_cash,
+    tower,
+    roll: RentRoll(),
+    offers: new_offers(edit rng, 5),
+  }
+}
+
+fn new_offers(edit rng: Rng, count: Size) -> Map<Size, Tenant> {
+  var offers = Map<Size, Tenant>()
+  for index, applicant in tenant.applicants(edit rng, count) { offers[index + 1] = applicant }
+  offers
 }
 
 // Returns the game as the order leaves it. Working on a copy means that an order which is refused
@@ -68,6 +93,8 @@ fn Game.carry_out(edit self, order: Order) -> Size {
       @tower.remove_lobby(floor)
       0
     }
+    :sign(offer, floor) => @sign(offer, floor)
+    :evict(floor) => prices.buyout_per_floor * @roll.end(floor).tenant.floors
   }
 }
 
@@ -101,4 +128,12 @@ fn Game.remove_shaft(edit self, name: Str) -> Shaft {
   found = @tower.shafts.find_where(shaft => shaft.name() == name)
   index = found else fail Refusal.no_such_shaft(name)
   @tower.remove_shaft(index)
+}
+
+fn Game.sign(edit self, offer: Size, floor: Floor) -> Size {
+  tenant = @offers.get(offer) else fail Refusal.no_such_offer(offer)
+  cost = prices.fit_out_per_floor * tenant.floors
+  @roll.sign(Lease { tenant, floor }, @tower)
+  @offers.retain((number, _) => number != offer)
+  cost
 }

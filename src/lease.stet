@@ -55,6 +55,10 @@ pub fn RentRoll.on_floor(self, floor: Floor) -> read Lease? {
   @leases.first_where(lease => lease.covers(floor))
 }
 
+pub fn RentRoll.full_rent(self, tower: Tower) -> Size {
+  @leases.sum(lease => lease.full_rent(tower))
+}
+
 pub fn RentRoll.sign(edit self, take lease: Lease, tower: Tower) {
   if lease.floor == ground { fail LeaseProblem.on_the_ground }
   if lease.top() > tower.height { fail Misfit.no_such_floor(lease.top()) }

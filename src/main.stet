@@ -1,9 +1,23 @@
 // Plays the game on standard input and output, a line at a time.
+import cli
 import io
 import ./session { Session }
 
-fn main() {
-  var session = Session(), input = io.stdin()
+// A game of building an office tower, and getting its people to work.
+data Options {
+  seed: u32?,  // the same seed and commands give the same game
+}
+
+Options is cli.Cli
+
+fn main() -> u8 {
+  options = cli.read<Options>("tower") catch e { return cli.report(e) }
+  play(Session(options.seed else u32(Random.below(1_000_000))))
+  0
+}
+
+fn play(take start: Session) {
+  var session = start, input = io.stdin()
   Console.print(session.welcome())
   while not session.is_over() {
     Console.print("\n{session.prompt()}")

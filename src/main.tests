@@ -2,8 +2,8 @@
 import server/scenarios { run_command }
 
 // Returns all that the game prints when it's given these lines.
-fn play(lines: [Str]) -> Text {
-  result = run_command("", input: lines.join("\n"))
+fn transcript(lines: [Str]) -> Text {
+  result = run_command("--seed 1", input: lines.join("\n"))
   expect result.exit_code == 0 and result.stderr == ""
   result.stdout
 }
@@ -12,17 +12,17 @@ fn with_game(scene: fn()) { scenarios.run(main, autostart: false, scene) }
 
 test "building shows in the cash and the picture" with scenarios {
   with_game(() => {
-    output = play(["build 2", "", "local G,5-6", "tower"])
+    output = transcript(["build 2", "", "local G,5-6", "tower"])
     expect output.contains("The tower now has 6 floors. That cost $1,020,000.\n")
     expect output.contains("Shaft B is built. That cost $234,000.")
-    expect output.contains("    4  A |     ##################   18")
+    expect output.contains("    4  A |     ..................   18")
     expect output.ends_with("$1,246,000 --\n")
   })
 }
 
 test "a refused order is explained, and changes nothing" with scenarios {
   with_game(() => {
-    output = play(["tower", "remove A,Q", "build 50", "local G-5", "tower"])
+    output = transcript(["tower", "remove A,Q", "build 50", "local G-5", "tower"])
     expect output.contains("There's no shaft Q.\n")
     expect output.contains("That costs more than the $2,500,000 you have.\n")
     expect output.contains("The tower has no floor 5.\n")
@@ -31,14 +31,25 @@ test "a refused order is explained, and changes nothing" with scenarios {
 }
 
 test "nothing is read after quit" with scenarios {
-  with_game(() => { expect play(["quit", "help"]).ends_with("Goodbye.\n") })
+  with_game(() => { expect transcript(["quit", "help"]).ends_with("Goodbye.\n") })
 }
 
 test "a transfer lobby opens the floors above it" with scenarios {
   with_game(() => {
     stacked = ["build 1", "local 4-5"]
-    expect play(stacked + ["tower"]).contains("NO WAY HERE")
-    expect not play(stacked + ["lobby 4", "tower"]).contains("NO WAY HERE")
-    expect play(stacked + ["lobby 4", "unlobby 4", "tower"]).contains("NO WAY HERE")
+    expect transcript(stacked + ["tower"]).contains("NO WAY HERE")
+    expect not transcript(stacked + ["lobby 4", "tower"]).contains("NO WAY HERE")
+    expect transcript(stacked + ["lobby 4", "unlobby 4", "tower"]).contains("NO WAY HERE")
+  })
+}
+
+test "a new shaft takes rent from the floors that it passes" with scenarios {
+  with_game(() => {
+    output = transcript(["sign 1 1", "express G,4", "tenants", "remove B", "evict 1", "tenants"])
+    expect output.contains("Rasmus Capital takes 1 at $335,920 a year.")
+    expect output.contains("It takes space that paid $35,360 a year.")
+    expect output.contains("    1  Rasmus Capital   $300,560")
+    expect output.contains("The space it frees will pay $35,360 a year.")
+    expect output.contains("You have no tenants.")
   })
 }

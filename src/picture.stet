@@ -1,24 +1,32 @@
 // Draws the tower from the side.
 import unicode
+import ./lease { RentRoll }
 import ./routes
 import ./shaft { Floor, Shaft, floor_name, ground }
 import ./tower { Tower }
 
-pub fn draw(tower: Tower) -> Text {
+pub fn draw(tower: Tower, roll: RentRoll) -> Text {
   lanes = stack_in_lanes(tower.shafts)
-  var rows: List<List<Text>> = [["Floor", "Shafts", "Bays to let", ""]]
+  var rows: List<List<Text>> = [["Floor", "Shafts", "Rentable bays", ""]]
   for floor in reverse 0..tower.height + 1 {
     shafts = lanes.map(lane => draw_lane(lane, floor)).join(" ")
-    bays = tower.free_bays(floor)
-    space: List<Text> = if floor == ground { ["street"] } else { ["#".repeat(bays), "{bays}"] }
-    rows.push([floor_name(floor), shafts] + space + [remarks(tower, floor)])
+    rows.push([floor_name(floor), shafts] + offices(tower, roll, floor))
   }
 
   unicode.format_table(rows, [:right, :left, :left, :right])
 }
 
-fn remarks(tower: Tower, floor: Floor) -> Text {
-  var found = List<Text>()
+fn offices(tower: Tower, roll: RentRoll, floor: Floor) -> List<Text> {
+  if floor == ground { return ["street"] }
+
+  bays = tower.free_bays(floor)
+  name = roll.on_floor(floor)?.tenant.name
+  mark = if name is none { "." } else { "#" }
+  [mark.repeat(bays), "{bays}", remarks(tower, floor, name else "vacant")]
+}
+
+fn remarks(tower: Tower, floor: Floor, occupant: Str) -> Text {
+  var found: List<Text> = [occupant]
   if tower.lobbies.has(floor) { found.push("transfer lobby") }
   if not routes.is_reachable(tower, floor) { found.push("NO WAY HERE") }
   found.join(", ")

@@ -3,6 +3,8 @@ import ./shaft { Floor, Model, Shaft }
 
 pub const starting_cash = 2_500_000
 pub const lobby_cost = 250_000
+pub const fit_out_per_floor = 60_000
+pub const buyout_per_floor = 120_000
 
 pub fn dollars(amount: Int) -> Text {
   if amount < 0 { "-${(-amount).with_commas()}" } else { "${amount.with_commas()}" }

@@ -3,17 +3,23 @@ import printf
 import unicode
 import ./command { Command, Verb }
 import ./game { Game, Order }
+import ./listings
 import ./picture
 import ./prices { dollars }
 
 pub type Session { game: Game, has_quit: Bool = false }
 
-pub fn Session.new() -> Session { Session { game: Game() } }
+pub fn Session.new(seed: u32) -> Session { Session { game: Game(seed) } }
 
 pub fn Session.is_over(self) -> Bool { @has_quit }
 
 pub fn Session.welcome(self) -> Text {
-  "A TOWER AND ITS ELEVATORS\n\n{picture.draw(@game.tower)}\nType help for the commands."
+  [
+    "A TOWER AND ITS ELEVATORS (seed {@game.seed})\n",
+    picture.draw(@game.tower, @game.roll),
+    listings.offers(@game),
+    "Type help for the commands.",
+  ].join("\n")
 }
 
 pub fn Session.prompt(self) -> Text { "-- {dollars(@game.cash)} --" }
@@ -30,7 +36,9 @@ pub fn Session.respond(edit self, line: Str) -> Text {
 fn Session.run(edit self, given: Command) -> Text {
   match given {
     :order(order) => @give(order)
-    :tower => picture.draw(@game.tower)
+    :tower => picture.draw(@game.tower, @game.roll)
+    :offers => listings.offers(@game)
+    :tenants => listings.tenants(@game)
     :help => help()
     :quit => {
       @has_quit = true
@@ -52,10 +60,19 @@ fn confirmation(order: Order, before: Game, after: Game) -> Text {
     sentences.push("That cost {dollars(before.cash - after.cash)}.")
   }
 
+  lost_rent = before.roll.full_rent(before.tower) - before.roll.full_rent(after.tower)
+  if lost_rent > 0 {
+    sentences.push("It takes space that paid {dollars(lost_rent)} a year.")
+  }
+
+  if lost_rent < 0 {
+    sentences.push("The space it frees will pay {dollars(-lost_rent)} a year.")
+  }
+
   sentences.join(" ")
 }
 
-fn what_was_done(order: Order, _before: Game, after: Game) -> Text {
+fn what_was_done(order: Order, before: Game, after: Game) -> Text {
   match order {
     :build(_) => "The tower now has {after.tower.height} floors."
     :add_shaft(_, _) => {
@@ -66,6 +83,14 @@ fn what_was_done(order: Order, _before: Game, after: Game) -> Text {
     :remove(names) => "Removed {names.join(", ")}."
     :add_lobby(floor) => "People can now change cars on floor {floor}."
     :remove_lobby(floor) => "Floor {floor} is all offices again."
+    :sign(_, floor) => {
+      lease = after.roll.on_floor(floor) else panic("the floor was just let")
+      "{lease.tenant.name} takes {lease.address()} at {dollars(lease.full_rent(after.tower))} a year."
+    }
+    :evict(floor) => {
+      lease = before.roll.on_floor(floor) else panic("the floor was let")
+      "{lease.tenant.name} has moved out."
+    }
   }
 }
 
