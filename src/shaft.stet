@@ -9,10 +9,16 @@ pub fn floor_name(floor: Floor) -> Text {
   if floor == ground { "G" } else { "{floor}" }
 }
 
-// Space is measured in bays.
-pub table Model | bays: Size | capacity: Size {
-  local         | 1          | 12
-  express       | 2          | 24
+// Space is measured in bays. `start` is the time that a run loses to speeding up and braking, and
+// `per_person` is the time to step in or out.
+pub table Model | bays: Size | capacity: Size | start: Duration | per_floor: Duration
+    | per_person: Duration {
+  local   | 1 | 12 | 3s | 1.5s  | 1s
+  express | 2 | 24 | 6s | 500ms | 500ms
+}
+
+pub fn Model.run_time(self, from: Floor, to: Floor) -> Duration {
+  @start + @per_floor * (to - from).abs()
 }
 
 // The floors that a car serves, from the bottom up.

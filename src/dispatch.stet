@@ -1,0 +1,198 @@
+// Runs the cars. Each sweeps up and then down, picks up the people who are going its way, and
+// leaves alone the calls that another car is about to answer.
+import ./car { Call, Car, Rider }
+import ./shaft { Floor }
+import ./tower { Tower }
+
+const door_time = 3s
+
+// A car leaves a call to another one that will be there no more than this much later than it could.
+const claim_margin = 10s
+
+// Until this time of day, a car with nothing to do goes back to its lowest stop.
+const morning_ends = 11h
+
+// A ride that has ended. `shaft` is the shaft's number.
+pub data Ride { shaft: Size, call: Call, boarded_at: Duration, arrived_at: Duration }
+
+pub fn Ride.wait(self) -> Duration { @boarded_at - @call.made_at }
+
+type Direction = up | down
+
+fn Direction.leads(self, from: Floor, to: Floor) -> Bool {
+  if self == :up { to > from } else { to < from }
+}
+
+// `heading` is the way that the car means to leave that floor.
+data Stop { floor: Floor, heading: Direction }
+
+type Elevator {
+  car: Car,
+  heading: Direction = :up,
+  busy_until: Duration = 0s,
+  has_doors_open: Bool = false,
+}
+
+pub type Dispatcher {
+  elevators: List<Elevator>,
+  landings: List<List<Call>>,  // the queue on each floor, longest wait first
+}
+
+pub fn Dispatcher.new(tower: Tower) -> Dispatcher {
+  Dispatcher {
+    elevators: tower.shafts.map(shaft => Elevator { car: Car(shaft) }),
+    landings: List.filled(tower.height + 1, List<Call>()),
+  }
+}
+
+pub fn Dispatcher.add_call(edit self, call: Call) { @landings[call.from].push(call) }
+
+// Returns when a car will next finish what it's doing, or none if they're all idle.
+pub fn Dispatcher.next_event(self, now: Duration) -> Duration? {
+  @elevators.map(elevator => elevator.busy_until).filter(time => time > now).min()
+}
+
+// Gives each car that's free its next thing to do, and returns the rides that end now.
+pub fn Dispatcher.advance(edit self, now: Duration) -> List<Ride> {
+  var rides = List<Ride>()
+  for index in 0..@elevators.size {
+    if @elevators[index].busy_until > now { continue }
+
+    number = @elevators[index].car.shaft.number
+    for rider in @operate(index, now) {
+      rides.push(Ride {
+        shaft: number,
+        call: rider.call,
+        boarded_at: rider.boarded_at,
+        arrived_at: now,
+      })
+    }
+  }
+
+  rides
+}
+
+// Returns the people who got out.
+fn Dispatcher.operate(edit self, index: Size, now: Duration) -> List<Rider> {
+  leaving = @elevators[index].car.let_out()
+  stop = @next_stop(@elevators[index], now)
+  edit elevator = @elevators[index]
+  if stop is some(next) and next.floor == elevator.car.floor { elevator.heading = next.heading }
+
+  var moved = leaving.size
+  if stop?.floor == elevator.car.floor {
+    moved += elevator.load(edit @landings[elevator.car.floor], now)
+  }
+
+  if moved > 0 {
+    elevator.hold_doors(moved, now)
+  } else if stop is some(next) {
+    elevator.depart(next, now)
+  } else {
+    elevator.rest(now)
+  }
+
+  leaving
+}
+
+// Returns how many got in.
+fn Elevator.load(edit self, edit queue: List<Call>, now: Duration) -> Size {
+  var left = List<Call>()
+  for call in queue {
+    if not (@heading.leads(call.from, call.to) and @car.board(call, now)) { left.push(call) }
+  }
+
+  boarded = queue.size - left.size
+  queue = left
+  boarded
+}
+
+fn Elevator.hold_doors(edit self, people: Size, now: Duration) {
+  doors = if @has_doors_open { 0s } else { door_time }
+  @busy_until = now + doors + @car.shaft.model.per_person * people
+  @has_doors_open = true
+}
+
+fn Elevator.depart(edit self, stop: Stop, now: Duration) {
+  proved require @car.shaft.stops.has(stop.floor)
+
+  @busy_until = now + @car.shaft.model.run_time(@car.floor, stop.floor)
+  @car.move_to(stop.floor)
+  @heading = stop.heading
+  @has_doors_open = false
+}
+
+fn Elevator.rest(edit self, now: Duration) {
+  @has_doors_open = false
+  bottom = @car.shaft.bottom()
+  if now < morning_ends and @car.floor != bottom {
+    @depart(Stop { floor: bottom, heading: :up }, now)
+  }
+}
+
+// Returns the first stop where the car has something to do, which may be the floor that it's on. It
+// goes on ahead, then all the way back, and then returns to where it is.
+fn Dispatcher.next_stop(self, elevator: Elevator, now: Duration) -> Stop? {
+  claim if result is some(stop) { elevator.car.shaft.stops.has(stop.floor) }
+
+  stops = elevator.car.shaft.stops
+  here = stops.find(elevator.car.floor) else panic("a car is always at one of its stops")
+
+  // A round trip visits each stop going up, and then each going down.
+  round_trip = 2 * stops.size
+  start = if elevator.heading == :up { here } else { round_trip - 1 - here }
+  for step in 0..round_trip {
+    place = (start + step) % round_trip
+    stop = if place < stops.size {
+      Stop { floor: stops[place], heading: :up }
+    } else {
+      Stop { floor: stops[round_trip - 1 - place], heading: :down }
+    }
+
+    if elevator.car.riders.any(rider => rider.call.to == stop.floor) { return stop }
+    if not elevator.car.is_full() and @has_open_call(elevator, stop, now) { return stop }
+  }
+
+  none
+}
+
+// Says whether someone at the stop could use this car, and won't fit in one that's on its way.
+fn Dispatcher.has_open_call(self, elevator: Elevator, stop: Stop, now: Duration) -> Bool {
+  queue = @landings[stop.floor]
+  if queue.is_empty() { return false }
+
+  var coming = @cars_coming(elevator, stop, now)
+  for call in queue {
+    if not stop.heading.leads(call.from, call.to) { continue }
+
+    other = coming.find_where(
+      each => each.room > 0 and @elevators[each.index].car.shaft.stops.has(call.to)
+    )
+    if other is some(at) {
+      coming[at].room -= 1
+    } else if elevator.car.shaft.stops.has(call.to) {
+      return true
+    }
+  }
+
+  false
+}
+
+data Coming { index: Size, room: Int }
+
+// Returns the other cars that this one should leave the stop's calls to. Nobody on its own floor is
+// made to wait for another car.
+fn Dispatcher.cars_coming(self, elevator: Elevator, stop: Stop, now: Duration) -> List<Coming> {
+  var coming = List<Coming>()
+  if stop.floor == elevator.car.floor { return coming }
+
+  latest = now + elevator.car.shaft.model.run_time(elevator.car.floor, stop.floor) + claim_margin
+  for index, other in @elevators {
+    is_bound_there = other.car.floor == stop.floor and other.heading == stop.heading
+    if is_bound_there and now < other.busy_until <= latest {
+      coming.push(Coming { index, room: other.car.room() })
+    }
+  }
+
+  coming
+}

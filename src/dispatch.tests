@@ -1,0 +1,77 @@
+import ./audit { audit_rides }
+import ./sample { SampleTower, sample_height, tower_of }
+
+// Makes the calls, which are in order of time, and runs the cars until they're all idle.
+fn answer(tower: Tower, calls: [Call]) -> List<Ride> {
+  var dispatcher = Dispatcher(tower), rides = List<Ride>(), made = 0, now = 0s
+  loop {
+    times = [calls.get(made)?.made_at, dispatcher.next_event(now)].filter_map(time => time)
+    now = times.min() else return rides
+    while calls.get(made) is some(call) and call.made_at == now {
+      dispatcher.add_call(call)
+      made += 1
+    }
+
+    rides += dispatcher.advance(now)
+  }
+}
+
+fn call(from: Floor, to: Floor, made_at: Duration) -> Call { Call { person: 0, from, to, made_at } }
+
+test "one ride takes the doors, the step in and the run" {
+  rides = answer(tower_of(4, [(:local, [0, 2, 4])]), [call(0, 4, 9h)])
+  expect rides.map(ride => (ride.wait(), ride.arrived_at)) == [(0s, 9h + 3s + 1s + 3s + 6s)]
+}
+
+test "the thirteenth person waits for the car to come back" {
+  rides = answer(tower_of(4, [(:local, [0, 4])]), List.filled(13, call(0, 4, 9h)))
+  expect rides.map(ride => ride.wait()) == List.filled(12, 0s) + [15s + 9s + 15s + 9s]
+}
+
+test "a car passes someone who is going the other way, and collects them on its way back" {
+  tower = tower_of(6, [(:local, [0, 3, 6])])
+  rides = answer(tower, [call(0, 6, 9h), call(3, 0, 9h)])
+  expect rides.map(ride => ride.call.to) == [6, 0]
+  expect rides[1].boarded_at > rides[0].arrived_at
+}
+
+test "one call brings one car, and a crowd brings two" {
+  tower = tower_of(6, [(:local, [0, 6]), (:local, [0, 6])])
+  var dispatcher = Dispatcher(tower)
+  dispatcher.add_call(call(6, 0, 17h))
+  _ = dispatcher.advance(17h)
+  expect dispatcher.elevators.map(elevator => elevator.car.floor) == [6, 0]
+
+  expect answer(tower, List.filled(20, call(6, 0, 17h))).all(ride => ride.wait() == 12s)
+}
+
+test "an idle car waits at the bottom in the morning, and where it is later" {
+  tower = tower_of(6, [(:local, [0, 6])])
+  expect answer(tower, [call(0, 6, 9h), call(0, 6, 10h)])[1].wait() == 0s
+  expect answer(tower, [call(0, 6, 14h), call(0, 6, 15h)])[1].wait() == 12s
+}
+
+type AnyFloor = Int where 0 <= it <= sample_height
+type Headcount = Int where 1 <= it <= 30
+data Crowd { from: AnyFloor, to: AnyFloor, size: Headcount, seconds_later: u8 }
+
+test "crowds that call at once are all carried, within the rules" (
+  sample: SampleTower,
+  crowds: List<Crowd>,
+) {
+  tower = sample.build()
+  var calls = List<Call>(), now = morning_ends - 5m
+  for crowd in crowds {
+    if crowd.from == crowd.to { continue }
+    if not tower.shafts.any(shaft => shaft.joins(crowd.from, crowd.to)) { continue }
+
+    now += 1s * Int(crowd.seconds_later)
+    for _ in 0..crowd.size {
+      calls.push(Call { person: calls.size, from: crowd.from, to: crowd.to, made_at: now })
+    }
+  }
+
+  rides = answer(tower, calls)
+  expect rides.map(ride => ride.call).sorted_by(each => each.person) == calls
+  audit_rides(tower, rides)
+}
