@@ -1,5 +1,7 @@
-// Towers for tests.
+// Towers and tenants for tests.
+import ./lease { Lease, RentRoll }
 import ./shaft { Floor, Model, Shaft, Stops }
+import ./tenant { Tenant, Trade }
 import ./tower { Tower }
 
 pub fn tower_of(height: Floor, shafts: [(Model, Stops)], lobbies: [Floor] = []) -> Tower {
@@ -10,6 +12,17 @@ pub fn tower_of(height: Floor, shafts: [(Model, Stops)], lobbies: [Floor] = []) 
 
   for floor in lobbies { tower.add_lobby(floor) }
   tower
+}
+
+pub fn every_floor(top: Floor) -> Stops { List.filled_by(top + 1, floor => Floor(floor)) }
+
+pub fn roll_of(tower: Tower, tenants: [(Floor, Trade)]) -> RentRoll {
+  var roll = RentRoll()
+  for (floor, trade) in tenants {
+    roll.sign(Lease { tenant: Tenant.typical(trade.title, trade), floor }, tower)
+  }
+
+  roll
 }
 
 // Generated towers are low, so that their shafts often meet.
