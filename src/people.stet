@@ -34,18 +34,19 @@ pub fn plan_day(tower: Tower, roll: RentRoll, seed: Int) -> List<Person> {
   for lease in roll.leases.sorted_by(each => each.floor) {
     // With a generator each, signing one tenant doesn't change when another's people turn up.
     var rng = random.stream(seed, lease.floor)
+    open_floors = lease.floors().filter(floor => routes.is_reachable(tower, floor))
     for floor in lease.floors() {
       bays = tower.free_bays(floor)
-      is_reachable = routes.is_reachable(tower, floor)
+      meeting_floors = open_floors.filter(other => other != floor)
       for _ in 0..lease.tenant.staff_in(bays) {
         goes_out = rng.below(100) < lease.tenant.habits.percent_out_to_lunch
-        lunch_floor = if goes_out and is_reachable {
+        lunch_floor = if goes_out and open_floors.has(floor) {
           some(book_lunch(edit canteens, floor))
         } else {
           none
         }
 
-        people.push(worker(edit rng, lease, floor, lunch_floor))
+        people.push(worker(edit rng, lease, floor, lunch_floor, meeting_floors))
       }
 
       for _ in 0..lease.tenant.visitors_to(bays) { people.push(visitor(edit rng, lease, floor)) }
@@ -55,7 +56,13 @@ pub fn plan_day(tower: Tower, roll: RentRoll, seed: Int) -> List<Person> {
   people
 }
 
-fn worker(edit rng: Rng, lease: Lease, desk: Floor, lunch_floor: Floor?) -> Person {
+fn worker(
+  edit rng: Rng,
+  lease: Lease,
+  desk: Floor,
+  lunch_floor: Floor?,
+  meeting_floors: [Floor],
+) -> Person {
   habits = lease.tenant.habits
   arrival = draw(edit rng, habits.arrival)
   var errands: List<Errand> = [Errand { purpose: :arriving, to: desk, not_before: arrival }]
@@ -64,8 +71,7 @@ fn worker(edit rng: Rng, lease: Lease, desk: Floor, lunch_floor: Floor?) -> Pers
     errands.push(Errand { purpose: :lunch, to: desk, stay: lunch_length })
   }
 
-  other_floor = rng.choice(lease.floors().filter(floor => floor != desk))
-  if other_floor is some(to) and rng.below(100) < percent_in_meetings {
+  if rng.choice(meeting_floors) is some(to) and rng.below(100) < percent_in_meetings {
     errands.push(Errand { purpose: :meeting, to, not_before: draw(edit rng, meeting_time) })
     errands.push(Errand { purpose: :meeting, to: desk, stay: meeting_length })
   }

@@ -45,3 +45,14 @@ test "only a tenant with several floors has meetings between them" {
   expect errands(people, 1, :meeting).is_empty()
   expect Set.of(errands(people, 2, :meeting).map(errand => errand.to)).keys().sorted() == [2, 3]
 }
+
+test "no meeting is held on a floor that can't be reached" {
+  tower = tower_of(2, [(:express, [0, 2])])
+  var roll = RentRoll()
+  roll.sign(
+    Lease { tenant: Tenant { ..Tenant.typical("Voss", :software), floors: 2 }, floor: 1 },
+    tower,
+  )
+  upstairs = plan_day(tower, roll, 0).filter(person => person.errands[0].to == 2)
+  expect not upstairs.is_empty() and errands(upstairs, 1, :meeting).is_empty()
+}

@@ -1,0 +1,97 @@
+import ./audit { audit_rides }
+import ./lease { Lease, RentRoll }
+import ./people { Errand, plan_day }
+import ./sample { SampleTower, Upstairs, sample_height, tower_of }
+import ./tenant { FloorCount, Tenant, Trade }
+
+fn commuter(floor: Floor, stay: Duration) -> Person {
+  up = Errand { purpose: :arriving, to: floor, not_before: 9h }
+  Person { tenant: floor, errands: [up, Errand { purpose: :leaving, to: ground, stay }] }
+}
+
+test "a trip by a transfer lobby is timed from the first button to the last door" {
+  tower = tower_of(12, [(:express, [0, 10]), (:local, [10, 12])], [10])
+  trips = play(tower, [commuter(12, 1h)])
+  :made(rides) = trips[0].outcome else panic("there's a way")
+  expect rides.map(ride => (ride.shaft, ride.call.to)) == [(0, 10), (1, 12)]
+  expect door_to_door(rides) == (3.5s + 11s) + 5s + (4s + 6s)
+
+  // The stay begins when they really arrive.
+  expect all_rides(trips)[2].call.made_at == rides[1].arrived_at + 1h
+}
+
+test "someone with no way up makes no other trip" {
+  trips = play(tower_of(3, [(:local, [0, 2])]), [commuter(3, 1h)])
+  expect trips == [Trip { tenant: 3, purpose: :arriving, to: 3, outcome: :no_way }]
+}
+
+test "an empty tower has a day with no trips" { expect play(Tower(3), []).is_empty() }
+
+// Floods the tower from the ground.
+fn floors_with_a_way(tower: Tower) -> Set<Floor> {
+  var found = Set.of([ground])
+  for _ in tower.shafts {
+    for shaft in tower.shafts {
+      if shaft.stops.any(stop => found.has(stop) and (stop == 0 or tower.lobbies.has(stop))) {
+        found.extend(shaft.stops)
+      }
+    }
+  }
+
+  found
+}
+
+test "everyone with a way to their floor makes each of their own trips, and gets home" (
+  sample: SampleTower,
+  tenants: List<(Upstairs, Trade, FloorCount)>,
+  seed: u8,
+) {
+  tower = sample.build()
+  var roll = RentRoll()
+  for (floor, trade, floors) in tenants {
+    lease = Lease { tenant: Tenant { ..Tenant.typical("Voss", trade), floors }, floor }
+    if lease.top() <= sample_height and lease.floors().all(each => roll.on_floor(each) is none) {
+      roll.sign(lease, tower)
+    }
+  }
+
+  people = plan_day(tower, roll, seed)
+  trips = play(tower, people)
+  audit_rides(tower, all_rides(trips))
+
+  var made = List.filled(people.size, List<Trip>()), turned_away = List<(Floor, Floor)>()
+  for trip in trips {
+    match trip.outcome {
+      :made(rides) => made[rides[0].call.person].push(trip)
+      :no_way => turned_away.push((trip.tenant, trip.to))
+    }
+  }
+
+  reachable = floors_with_a_way(tower)
+  shut_out = people.filter(person => not reachable.has(person.errands[0].to))
+  expect turned_away == shut_out.map(person => (person.tenant, person.errands[0].to))
+  for index, person in people {
+    if reachable.has(person.errands[0].to) { follow(index, person, made[index]) }
+  }
+}
+
+// Checks that a person's rides join up into the day that they planned.
+fn follow(index: Size, person: Person, trips: [Trip]) {
+  expect trips.size == person.errands.size
+  var floor = ground, time = 0s
+  for i, trip in trips {
+    errand = person.errands[i]
+    expect (trip.tenant, trip.purpose) == (person.tenant, errand.purpose)
+    :made(rides) = trip.outcome else panic("only trips that were made are followed")
+    expect rides[0].call.made_at == max(errand.not_before, time + errand.stay)
+    for ride in rides {
+      expect ride.call.person == index and ride.call.from == floor and ride.call.made_at >= time
+      floor = ride.call.to
+      time = ride.arrived_at
+    }
+
+    expect floor == errand.to
+  }
+
+  expect floor == ground
+}
