@@ -4,7 +4,7 @@ import ./tenant { Tenant }
 import ./tower { Misfit, Tower }
 
 // A tenant takes whole floors, from `floor` up, and pays for the bays that are left on them.
-pub data Lease { tenant: Tenant, floor: Floor }
+pub data Lease { tenant: Tenant, floor: Floor, is_grumbling: Bool = false }
 
 pub fn Lease.top(self) -> Floor { @floor + @tenant.floors - 1 }
 

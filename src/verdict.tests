@@ -1,0 +1,39 @@
+import ./car { Call }
+import ./dispatch { Ride }
+import ./shaft { Floor }
+import ./tenant { Tenant }
+
+fn trips_of(tenant: Floor, count: Size, time: Duration) -> List<Trip> {
+  call = Call { person: 0, from: 0, to: tenant, made_at: 9h }
+  ride = Ride { shaft: 0, call, boarded_at: 9h, arrived_at: 9h + time }
+  List.filled(count, Trip { tenant, purpose: :arriving, to: tenant, outcome: :made([ride]) })
+}
+
+fn judge(trips: [Trip], is_grumbling: Bool = false) -> (Verdict, Int) {
+  tenant = Tenant { ..Tenant.typical("Voss", :law), patience: 2m }
+  account = settle(Lease { tenant, floor: 3, is_grumbling }, 1000, trips)
+  (account.verdict, account.rent)
+}
+
+// Returns 100 trips. The rest take just as long as the tenant will put up with.
+fn with_slow(count: Size) -> List<Trip> {
+  trips_of(3, count, 121s) + trips_of(3, 100 - count, 120s)
+}
+
+test "the verdict at each threshold" {
+  expect judge(with_slow(10), each(false, true)) == (:content, 1000)
+  expect judge(with_slow(each(11, 25))) == (:grumbling, 900)
+  expect judge(with_slow(each(11, 25)), is_grumbling: true) == (:fed_up, 900)
+  expect judge(with_slow(26), each(false, true)) == (:disgusted, 500)
+}
+
+test "the neighbors' trips neither spoil a good day nor make up for a bad one" {
+  expect judge(with_slow(0) + trips_of(4, 500, 1h)) == (:content, 1000)
+  expect judge(with_slow(30) + trips_of(4, 500, 1s)) == (:disgusted, 500)
+  expect judge(trips_of(4, 500, 1h)) == (:content, 1000)
+}
+
+test "one person with no way up is enough" {
+  stranded = Trip { tenant: 3, purpose: :visiting, to: 3, outcome: :no_way }
+  expect judge(with_slow(0) + [stranded]) == (:shut_out, 0)
+}
