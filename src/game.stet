@@ -1,10 +1,12 @@
 // The player's business, and the orders that change it.
-import random { Rng }
+import random
 import ./lease { Lease, RentRoll }
 import ./prices
 import ./shaft { Floor, Model, Shaft, Stops }
+import ./statement { Statement }
 import ./tenant { Tenant }
 import ./tower { Tower }
+import ./verdict { Account }
 
 pub type Order =
   | build(floors: Size)
@@ -28,34 +30,58 @@ pub Refusal is Shown {
   }
 }
 
+pub type Years = Int where it >= 1
+
+pub const most_stars = 5
+pub type Stars = Int where 1 <= it <= most_stars
+
+pub type Ending = sold(price: Size) | bankrupt
+
 pub type Game {
   pub readonly seed: u32,
+  pub readonly year: Years,
+  pub readonly last_year: Years,
+  pub readonly reputation: Stars,
   pub readonly cash: Int,
   pub readonly tower: Tower,
   pub readonly roll: RentRoll,
   pub readonly offers: Map<Size, Tenant>,  // by a number that stays the same all year
 }
 
-pub fn Game.new(seed: u32) -> Game {
+pub fn Game.new(seed: u32, last_year: Years) -> Game {
   var tower = Tower(4)
   tower.add_shaft(Shaft { number: 0, model: :local, stops: [0, 1, 2, 3, 4] }) catch _ {
     panic("an empty tower has room for a shaft")
   }
 
-  var rng = random.new(seed)
-  Game {
+  var game = Game {
     seed,
+    year: 1,
+    last_year,
+    reputation: 3,
     cash: prices.starting_cash,
     tower,
     roll: RentRoll(),
-    offers: new_offers(edit rng, 5),
+    offers: Map(),
   }
+
+  game.invite_offers()
+  game
 }
 
-fn new_offers(edit rng: Rng, count: Size) -> Map<Size, Tenant> {
-  var offers = Map<Size, Tenant>()
-  for index, applicant in tenant.applicants(edit rng, count) { offers[index + 1] = applicant }
-  offers
+// Each year has a seed of its own for each of these.
+type Chance = offers | typical_day
+
+fn Game.seed_for(self, chance: Chance) -> Int {
+  ((@year * Chance.all.size + Int(chance)) << 32) + @seed
+}
+
+fn Game.invite_offers(edit self) {
+  var rng = random.new(@seed_for(:offers))
+  @offers.clear()
+  for index, applicant in tenant.applicants(edit rng, 2 + @reputation) {
+    @offers[index + 1] = applicant
+  }
 }
 
 // Returns the game as the order leaves it. Working on a copy means that an order which is refused
@@ -136,4 +162,46 @@ fn Game.sign(edit self, offer: Size, floor: Floor) -> Size {
   @roll.sign(Lease { tenant, floor }, @tower)
   @offers.retain((number, _) => number != offer)
   cost
+}
+
+pub fn Game.close_year(edit self) -> Statement {
+  // Cash changes by just what the statement shows.
+  claim @cash == old @cash + result.accounts.sum(account => account.rent) - result.upkeep
+
+  closed = statement.draw_up(@tower, @roll, @seed_for(:typical_day))
+  @cash += closed.rent - closed.upkeep
+  for account in closed.accounts { @act_on(account) }
+  @reputation = next_reputation(@reputation, closed.accounts)
+  @year += 1
+  @invite_offers()
+  closed
+}
+
+fn Game.act_on(edit self, account: Account) {
+  {
+    if account.verdict.leaves {
+      _ = @roll.end(account.lease.floor)
+    } else {
+      @roll.set_grumbling(account.lease.floor, account.verdict == :grumbling)
+    }
+  } catch _ {
+    panic("every account is for a lease on the roll")
+  }
+}
+
+// Each tenant who walks out costs a star. A year with tenants who are all content earns one.
+fn next_reputation(stars: Stars, accounts: [Account]) -> Stars {
+  if not accounts.is_empty() and accounts.all(account => account.verdict == :content) {
+    return min(stars + 1, most_stars)
+  }
+
+  max(stars - accounts.count(account => account.verdict.leaves), 1)
+}
+
+pub fn Game.ending(self) -> Ending? {
+  if @cash < 0 { return :bankrupt }
+  if @year <= @last_year { return none }
+
+  profit = @roll.full_rent(@tower) - prices.upkeep(@tower)
+  :sold(prices.years_of_profit * max(profit, 0))
 }

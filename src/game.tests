@@ -1,30 +1,42 @@
+import ./sample { roll_of }
+import ./tenant { Trade }
+
+fn new_game(last_year: Years = 20) -> Game { Game(1, last_year) }
+
+// Puts typical tenants in the starting tower.
+fn game_with(tenants: [(Floor, Trade)], last_year: Years = 20) -> Game {
+  var game = new_game(last_year)
+  game.roll = roll_of(game.tower, tenants)
+  game
+}
+
 fn Game.cost_of(self, order: Order) -> Int { @cash - @after(order).cash }
 
 test "floors cost more as they go up" {
-  expect Game(1).cost_of(:build(2)) == 500_000 + 520_000
-  expect Game(1).after(:build(2)).tower.height == 6
-  expect Game(1).after(:build(each(5, 1 << 56))) fails Refusal.too_costly(2_500_000)
+  expect new_game().cost_of(:build(2)) == 500_000 + 520_000
+  expect new_game().after(:build(2)).tower.height == 6
+  expect new_game().after(:build(each(5, 1 << 56))) fails Refusal.too_costly(2_500_000)
 }
 
 test "a shaft is paid for by the floors that it passes" {
-  expect Game(1).cost_of(:add_shaft(:local, [0, 4])) == 150_000 + 5 * 12_000
-  expect Game(1).cost_of(:add_shaft(:express, [2, 4])) == 400_000 + 3 * 24_000
+  expect new_game().cost_of(:add_shaft(:local, [0, 4])) == 150_000 + 5 * 12_000
+  expect new_game().cost_of(:add_shaft(:express, [2, 4])) == 400_000 + 3 * 24_000
 }
 
 test "changing a shaft's stops costs only the floors that it newly passes" {
-  game = Game(1).after(:build(3))
+  game = new_game().after(:build(3))
   expect game.cost_of(:serve(["A"], [0, 3])) == 0
   expect game.cost_of(:serve(["A"], [0, 6])) == 2 * 12_000
   expect game.cost_of(:serve(["A"], [6, 7])) == 2 * 12_000
 }
 
 test "an order that names a missing shaft is refused" {
-  expect Game(1).after(:remove(["A", "B"])) fails Refusal.no_such_shaft("B")
-  expect Game(1).after(:remove(["A"])).tower.shafts.is_empty()
+  expect new_game().after(:remove(["A", "B"])) fails Refusal.no_such_shaft("B")
+  expect new_game().after(:remove(["A"])).tower.shafts.is_empty()
 }
 
 test "an offer can be signed once, and the others keep their numbers" {
-  game = Game(1)
+  game = new_game()
   floors = game.offers[2].floors
   expect game.cost_of(:sign(2, 1)) == 60_000 * floors
 
@@ -33,4 +45,50 @@ test "an offer can be signed once, and the others keep their numbers" {
   expect signed.after(:sign(2, 4)) fails Refusal.no_such_offer(2)
   expect signed.cost_of(:evict(floors)) == 120_000 * floors
   expect signed.after(:evict(floors)).roll.leases.is_empty()
+}
+
+test "a good year pays the rent less the upkeep, and brings more offers" {
+  var game = game_with([(1, :studio)])
+  _ = game.close_year()
+  expect game.cash == 2_500_000 + 19 * 9_360 - 4 * 60_000 - 25_000
+  expect (game.year, game.reputation, game.offers.size, game.roll.leases.size) == (2, 4, 6, 1)
+  expect game.ending() is none
+}
+
+test "a tenant who is cut off pays nothing, leaves and costs a star" {
+  var game = game_with([(1, :studio), (4, :law)]).after(:serve(["A"], [0, 1]))
+  expect game.close_year().rent == 19 * 9_360
+  expect game.roll.leases.map(lease => lease.floor) == [1]
+  expect (game.reputation, game.offers.size) == (2, 4)
+}
+
+test "one car can't cope with four floors of telesales, but three can" {
+  crowded = game_with([(1, :calls), (2, :calls), (3, :calls), (4, :calls)])
+  var game = copy crowded
+
+  // The car fills from the top in the evening, so the lowest floors suffer most.
+  verdicts = game.close_year().accounts.map(account => account.verdict)
+  expect verdicts == [:disgusted, :disgusted, :grumbling, :grumbling]
+  expect game.roll.leases.map(lease => (lease.floor, lease.is_grumbling)) == [(3, true), (4, true)]
+  expect game.reputation == 1
+
+  // With half the tenants gone, the others forgive.
+  _ = game.close_year()
+  expect game.roll.leases.map(lease => lease.is_grumbling) == [false, false]
+
+  game =
+    crowded.after(:add_shaft(:local, [0, 1, 2, 3, 4])).after(:add_shaft(:local, [0, 1, 2, 3, 4]))
+  expect game.close_year().accounts.all(account => account.verdict == :content)
+}
+
+test "the tower is sold after the last year, for what its remaining tenants bring in" {
+  var game = game_with([(1, :studio), (2, :studio)], 1)
+  _ = game.close_year()
+  expect game.ending() == :sold(5 * (19 * 9_360 + 19 * 9_720 - 265_000))
+}
+
+test "a year that ends in debt ends the game" {
+  var game = new_game().after(:build(4))
+  _ = game.close_year()
+  expect game.cash == -125_000 and game.ending() == :bankrupt
 }

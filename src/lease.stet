@@ -73,3 +73,8 @@ pub fn RentRoll.end(edit self, floor: Floor) -> Lease {
   index = @leases.find_where(lease => lease.covers(floor)) else fail LeaseProblem.not_let
   @leases.remove(index)
 }
+
+pub fn RentRoll.set_grumbling(edit self, floor: Floor, is_grumbling: Bool) {
+  index = @leases.find_where(lease => lease.covers(floor)) else fail LeaseProblem.not_let
+  @leases[index].is_grumbling = is_grumbling
+}

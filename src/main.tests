@@ -46,10 +46,10 @@ test "a transfer lobby opens the floors above it" with scenarios {
 test "a new shaft takes rent from the floors that it passes" with scenarios {
   with_game(() => {
     output = transcript(["sign 1 1", "express G,4", "tenants", "remove B", "evict 1", "tenants"])
-    expect output.contains("Rasmus Capital takes 1 at $335,920 a year.")
-    expect output.contains("It takes space that paid $35,360 a year.")
-    expect output.contains("    1  Rasmus Capital   $300,560")
-    expect output.contains("The space it frees will pay $35,360 a year.")
+    expect output.contains("Oakes Canteen takes 1 at $98,800 a year.")
+    expect output.contains("It takes space that paid $10,400 a year.")
+    expect output.contains("    1  Oakes Canteen    $88,400")
+    expect output.contains("The space it frees will pay $10,400 a year.")
     expect output.contains("You have no tenants.")
   })
 }

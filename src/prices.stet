@@ -1,5 +1,6 @@
 // What things cost, in whole dollars.
 import ./shaft { Floor, Model, Shaft }
+import ./tower { Tower }
 
 pub const starting_cash = 2_500_000
 pub const lobby_cost = 250_000
@@ -29,5 +30,20 @@ pub fn rework_cost(before: Shaft, after: Shaft) -> Size {
   shared = max(min(before.top(), after.top()) - max(before.bottom(), after.bottom()) + 1, 0)
   cost_per_bay_cut * after.model.bays * (after.floors_passed() - shared)
 }
+
+const floor_upkeep = 60_000
+
+table car_upkeep(model: Model) -> Size {
+  :local   => 25_000
+  :express => 60_000
+}
+
+// Returns a year's running costs, which are the same whether the floors are let or not.
+pub fn upkeep(tower: Tower) -> Size {
+  floor_upkeep * tower.height + tower.shafts.sum(shaft => car_upkeep(shaft.model))
+}
+
+// A buyer pays this many years of the profit from the tenants who are staying.
+pub const years_of_profit = 5
 
 expect [0, 1500, -1500].map(amount => dollars(amount)) == ["$0", "$1,500", "-$1,500"]

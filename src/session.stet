@@ -9,7 +9,7 @@ import ./prices { dollars }
 
 pub type Session { game: Game, has_quit: Bool = false }
 
-pub fn Session.new(seed: u32) -> Session { Session { game: Game(seed) } }
+pub fn Session.new(seed: u32) -> Session { Session { game: Game(seed, 20) } }
 
 pub fn Session.is_over(self) -> Bool { @has_quit }
 

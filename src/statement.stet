@@ -1,0 +1,30 @@
+// A year's results, worked out from one typical day.
+import ./day { Trip }
+import ./lease { RentRoll }
+import ./people
+import ./prices
+import ./tower { Tower }
+import ./verdict { Account }
+
+pub data Statement {
+  tower: Tower,
+  trips: List<Trip>,
+  accounts: List<Account>,
+  rent: Size,
+  upkeep: Size,
+}
+
+pub fn draw_up(tower: Tower, roll: RentRoll, day_seed: Int) -> Statement {
+  // Every tenant has one account, which is settled by the trips that the statement shows.
+  claim result.accounts.size == roll.leases.size
+  claim every i, lease in roll.leases {
+    result.accounts[i] == verdict.settle(lease, lease.full_rent(tower), result.trips)
+  }
+
+  claim result.rent == result.accounts.sum(account => account.rent)
+
+  trips = day.play(tower, people.plan_day(tower, roll, day_seed))
+  accounts = roll.leases.map(lease => verdict.settle(lease, lease.full_rent(tower), trips))
+  rent = accounts.sum(account => account.rent)
+  Statement { tower, trips, accounts, rent, upkeep: prices.upkeep(tower) }
+}
