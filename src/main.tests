@@ -2,8 +2,8 @@
 import server/scenarios { run_command }
 
 // Returns all that the game prints when it's given these lines.
-fn transcript(lines: [Str]) -> Text {
-  result = run_command("--seed 1", input: lines.join("\n"))
+fn transcript(lines: [Str], options: Str = "") -> Text {
+  result = run_command("--seed 1 {options}", input: lines.join("\n"))
   expect result.exit_code == 0 and result.stderr == ""
   result.stdout
 }
@@ -51,5 +51,29 @@ test "a new shaft takes rent from the floors that it passes" with scenarios {
     expect output.contains("    1  Oakes Canteen    $88,400")
     expect output.contains("The space it frees will pay $10,400 a year.")
     expect output.contains("You have no tenants.")
+  })
+}
+
+test "the statement names who is leaving, and their floor is free next year" with scenarios {
+  with_game(() => {
+    output = transcript(["sign 2 1", "sign 3 4", "serve A G-3", "next", "statement", "evict 4"])
+    expect output.count("ANNUAL STATEMENT, YEAR 1\n") == 2
+    expect output.contains(
+      "  Tran Software (4): \"78 of our people had no way to get upstairs.\"\n"
+    )
+    expect output.contains("Rent collected   $256,880\n")
+    expect output.contains(
+      "-- Year 2 of 20 | reputation **... | cash $2,371,880 --\nNobody rents that floor."
+    )
+  })
+}
+
+test "the game ends with a sale or with the bank" with scenarios {
+  with_game(() => {
+    expect transcript(["next", "help"], "--years 1")
+      .ends_with("The tower sells for $0. You retire with $2,235,000.\n")
+    expect transcript(["build 4", "next", "help"])
+      .ends_with("You owe $125,000, and the bank takes the tower.\n")
+    expect run_command("--years 0").exit_code == 2
   })
 }

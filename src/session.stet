@@ -2,16 +2,17 @@
 import printf
 import unicode
 import ./command { Command, Verb }
-import ./game { Game, Order }
+import ./game { Ending, Game, Order, Years, most_stars }
 import ./listings
 import ./picture
 import ./prices { dollars }
+import ./report
 
-pub type Session { game: Game, has_quit: Bool = false }
+pub type Session { game: Game, last_statement: Text? = none, has_quit: Bool = false }
 
-pub fn Session.new(seed: u32) -> Session { Session { game: Game(seed, 20) } }
+pub fn Session.new(seed: u32, years: Years) -> Session { Session { game: Game(seed, years) } }
 
-pub fn Session.is_over(self) -> Bool { @has_quit }
+pub fn Session.is_over(self) -> Bool { @has_quit or @game.ending() is not none }
 
 pub fn Session.welcome(self) -> Text {
   [
@@ -22,7 +23,10 @@ pub fn Session.welcome(self) -> Text {
   ].join("\n")
 }
 
-pub fn Session.prompt(self) -> Text { "-- {dollars(@game.cash)} --" }
+pub fn Session.prompt(self) -> Text {
+  stars = "*".repeat(@game.reputation).pad_end(most_stars, '.')
+  "-- Year {@game.year} of {@game.last_year} | reputation {stars} | cash {dollars(@game.cash)} --"
+}
 
 pub fn Session.respond(edit self, line: Str) -> Text {
   reply = @run(command.parse(line, @game.tower.height)) catch e {
@@ -36,6 +40,8 @@ pub fn Session.respond(edit self, line: Str) -> Text {
 fn Session.run(edit self, given: Command) -> Text {
   match given {
     :order(order) => @give(order)
+    :next => @close_year()
+    :statement => @last_statement else "No year has ended yet."
     :tower => picture.draw(@game.tower, @game.roll)
     :offers => listings.offers(@game)
     :tenants => listings.tenants(@game)
@@ -44,6 +50,24 @@ fn Session.run(edit self, given: Command) -> Text {
       @has_quit = true
       "Goodbye."
     }
+  }
+}
+
+fn Session.close_year(edit self) -> Text {
+  heading = "ANNUAL STATEMENT, YEAR {@game.year}"
+  statement = "{heading}\n\n{report.write(@game.close_year())}"
+  @last_statement = statement
+  match @game.ending() {
+    none => "{statement}\n{listings.offers(@game)}"
+    some(ending) =>
+      "{statement}\n{picture.draw(@game.tower, @game.roll)}\n{farewell(ending, @game.cash)}"
+  }
+}
+
+fn farewell(ending: Ending, cash: Int) -> Text {
+  match ending {
+    :bankrupt => "You owe {dollars(-cash)}, and the bank takes the tower."
+    :sold(price) => "The tower sells for {dollars(price)}. You retire with {dollars(price + cash)}."
   }
 }
 

@@ -40,6 +40,21 @@ pub fn Shaft.bays_on(self, floor: Floor) -> Size {
   if @passes(floor) { @model.bays } else { 0 }
 }
 
+// Writes the stops as the player would type them.
+pub fn Shaft.stop_list(self) -> Text {
+  var text = ""
+  for i, stop in @stops {
+    starts_run = i == 0 or @stops[i - 1] + 1 < stop
+    ends_run = not @stops.has(stop + 1)
+    if starts_run { text.add(",{floor_name(stop)}") } else if ends_run { text.add("-{stop}") }
+  }
+
+  text.trim_prefix(",")
+}
+
+expect Shaft { number: 0, model: :local, stops: [0, 3, 4, 5, 7, 9, 10] }.stop_list()
+  == "G,3-5,7,9-10"
+
 // Shafts are named like the columns of a spreadsheet: A to Z, then AA.
 pub fn Shaft.name(self) -> Text { letters(@number) }
 

@@ -13,5 +13,11 @@ pub fn span(length: Duration) -> Text {
   "{seconds / 3600}h{(seconds / 60 % 60).zero_pad(2)}m"
 }
 
+pub fn mean(lengths: [Duration]) -> Duration {
+  require not lengths.is_empty()
+
+  Duration.from_ms(lengths.sum(length => length.ms()) / lengths.size)
+}
+
 expect [clock(9h + 5m), clock(25h)] == ["09:05", "01:00"]
 expect [span(59s), span(60s), span(125s), span(61m)] == ["59s", "1m00s", "2m05s", "1h01m"]
