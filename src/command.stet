@@ -3,7 +3,18 @@ import ./game { Order }
 import ./shaft { Floor, Stops, ground }
 import ./tower { Misfit }
 
-pub type Command = order(Order) | next | statement | tower | offers | tenants | help | quit
+pub type Command =
+  | order(Order)
+  | undo
+  | trial
+  | next
+  | trips(Floor)
+  | statement
+  | tower
+  | offers
+  | tenants
+  | help
+  | quit
 
 pub table Verb | operands: Str   | purpose: Str {
   build        | "[COUNT]"       | "add floors on top"
@@ -15,8 +26,11 @@ pub table Verb | operands: Str   | purpose: Str {
   unlobby      | "FLOOR"         | "take a transfer lobby out"
   sign         | "OFFER FLOOR"   | "let a floor, and those above it if the firm wants more"
   evict        | "FLOOR"         | "buy out the tenant on a floor"
+  undo         | ""              | "take back your last order this year"
+  trial        | ""              | "rehearse a day for free (the real one will differ a little)"
   next         | ""              | "play the year, and read its statement"
   statement    | ""              | "read the last statement again"
+  trips        | "FLOOR"         | "see a tenant's trips, in the latest trial or year"
   offers       | ""              | "list the firms that want space this year"
   tenants      | ""              | "list your tenants and their habits"
   tower        | ""              | "draw the tower"
@@ -60,6 +74,9 @@ pub fn parse(line: Str, height: Floor) -> Command {
       :order(:sign(number, parse_floor(floor, height)))
     }
     (:evict, [floor]) => :order(:evict(parse_floor(floor, height)))
+    (:undo, []) => :undo
+    (:trial, []) => :trial
+    (:trips, [floor]) => :trips(parse_floor(floor, height))
     (:next, []) => :next
     (:statement, []) => :statement
     (:offers, []) => :offers

@@ -70,11 +70,9 @@ pub fn Game.new(seed: u32, last_year: Years) -> Game {
 }
 
 // Each year has a seed of its own for each of these.
-type Chance = offers | typical_day
+type Chance = offers | typical_day | trial_day
 
-fn Game.seed_for(self, chance: Chance) -> Int {
-  ((@year * Chance.all.size + Int(chance)) << 32) + @seed
-}
+fn Game.seed_for(self, chance: Chance) -> Int { (Int(chance) << 60) + (@year << 32) + @seed }
 
 fn Game.invite_offers(edit self) {
   var rng = random.new(@seed_for(:offers))
@@ -163,6 +161,9 @@ fn Game.sign(edit self, offer: Size, floor: Floor) -> Size {
   @offers.retain((number, _) => number != offer)
   cost
 }
+
+// Plays a day like the one that the year will be judged by, but not the same one.
+pub fn Game.trial(self) -> Statement { statement.draw_up(@tower, @roll, @seed_for(:trial_day)) }
 
 pub fn Game.close_year(edit self) -> Statement {
   // Cash changes by just what the statement shows.

@@ -66,15 +66,14 @@ test "one car can't cope with four floors of telesales, but three can" {
   crowded = game_with([(1, :calls), (2, :calls), (3, :calls), (4, :calls)])
   var game = copy crowded
 
-  // The car fills from the top in the evening, so the lowest floors suffer most.
   verdicts = game.close_year().accounts.map(account => account.verdict)
-  expect verdicts == [:disgusted, :disgusted, :grumbling, :grumbling]
-  expect game.roll.leases.map(lease => (lease.floor, lease.is_grumbling)) == [(3, true), (4, true)]
+  expect verdicts == [:disgusted, :disgusted, :grumbling, :disgusted]
+  expect game.roll.leases.map(lease => (lease.floor, lease.is_grumbling)) == [(3, true)]
   expect game.reputation == 1
 
-  // With half the tenants gone, the others forgive.
+  // With the car to itself, the one that stayed forgives.
   _ = game.close_year()
-  expect game.roll.leases.map(lease => lease.is_grumbling) == [false, false]
+  expect game.roll.leases.map(lease => lease.is_grumbling) == [false]
 
   game =
     crowded.after(:add_shaft(:local, [0, 1, 2, 3, 4])).after(:add_shaft(:local, [0, 1, 2, 3, 4]))

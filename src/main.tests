@@ -46,24 +46,22 @@ test "a transfer lobby opens the floors above it" with scenarios {
 test "a new shaft takes rent from the floors that it passes" with scenarios {
   with_game(() => {
     output = transcript(["sign 1 1", "express G,4", "tenants", "remove B", "evict 1", "tenants"])
-    expect output.contains("Oakes Canteen takes 1 at $98,800 a year.")
-    expect output.contains("It takes space that paid $10,400 a year.")
-    expect output.contains("    1  Oakes Canteen    $88,400")
-    expect output.contains("The space it frees will pay $10,400 a year.")
+    expect output.contains("Crane Clinic takes 1 at $276,640 a year.")
+    expect output.contains("It takes space that paid $29,120 a year.")
+    expect output.contains("    1  Crane Clinic   $247,520")
+    expect output.contains("The space it frees will pay $29,120 a year.")
     expect output.contains("You have no tenants.")
   })
 }
 
 test "the statement names who is leaving, and their floor is free next year" with scenarios {
   with_game(() => {
-    output = transcript(["sign 2 1", "sign 3 4", "serve A G-3", "next", "statement", "evict 4"])
+    output = transcript(["sign 1 1", "sign 4 4", "serve A G-3", "next", "statement", "evict 4"])
     expect output.count("ANNUAL STATEMENT, YEAR 1\n") == 2
+    expect output.contains("  Zhou Studio (4): \"80 of our people had no way to get upstairs.\"\n")
+    expect output.contains("Rent collected   $276,640\n")
     expect output.contains(
-      "  Tran Software (4): \"78 of our people had no way to get upstairs.\"\n"
-    )
-    expect output.contains("Rent collected   $256,880\n")
-    expect output.contains(
-      "-- Year 2 of 20 | reputation **... | cash $2,371,880 --\nNobody rents that floor."
+      "-- Year 2 of 20 | reputation **... | cash $2,391,640 --\nNobody rents that floor."
     )
   })
 }
@@ -75,5 +73,27 @@ test "the game ends with a sale or with the bank" with scenarios {
     expect transcript(["build 4", "next", "help"])
       .ends_with("You owe $125,000, and the bank takes the tower.\n")
     expect run_command("--years 0").exit_code == 2
+  })
+}
+
+fn after_heading(output: Str) -> Text {
+  output.cut_text("ANNUAL STATEMENT").1 else panic("a year ended")
+}
+
+test "trials and orders that were undone make no difference to the year" with scenarios {
+  with_game(() => {
+    plain = transcript(["sign 2 1", "next", "trips 2"])
+    wavering = transcript([
+      "sign 2 1", "trial", "sign 3 3", "build", "trial", "undo", "undo", "next", "trips 2",
+    ])
+    expect wavering.count("TRIAL DAY") == 2
+    expect plain.contains("Nakai Mutual (1-2) expects trips within 3m20s.")
+    expect after_heading(wavering) == after_heading(plain)
+  })
+}
+
+test "a year that has ended can't be undone" with scenarios {
+  with_game(() => {
+    expect transcript(["build", "next", "undo"]).contains("There's nothing to undo this year.")
   })
 }

@@ -2,13 +2,21 @@
 import printf
 import unicode
 import ./command { Command, Verb }
+import ./diary
 import ./game { Ending, Game, Order, Years, most_stars }
 import ./listings
 import ./picture
 import ./prices { dollars }
 import ./report
+import ./statement { Statement }
 
-pub type Session { game: Game, last_statement: Text? = none, has_quit: Bool = false }
+pub type Session {
+  game: Game,
+  earlier: List<Game> = [],  // the game before each of this year's orders
+  last_statement: Text? = none,
+  last_day: Statement? = none,  // from a trial or a year's end, whichever came later
+  has_quit: Bool = false,
+}
 
 pub fn Session.new(seed: u32, years: Years) -> Session { Session { game: Game(seed, years) } }
 
@@ -40,6 +48,10 @@ pub fn Session.respond(edit self, line: Str) -> Text {
 fn Session.run(edit self, given: Command) -> Text {
   match given {
     :order(order) => @give(order)
+    :undo => @undo()
+    :trial => @run_trial()
+    :trips(floor) =>
+      @last_day.map(day => diary.write(day, floor)) else "No day has been played yet. Try trial."
     :next => @close_year()
     :statement => @last_statement else "No year has ended yet."
     :tower => picture.draw(@game.tower, @game.roll)
@@ -53,9 +65,24 @@ fn Session.run(edit self, given: Command) -> Text {
   }
 }
 
+fn Session.undo(edit self) -> Text {
+  @game = @earlier.pop() else return "There's nothing to undo this year."
+  "Undone."
+}
+
+fn Session.run_trial(edit self) -> Text {
+  trial = @game.trial()
+  text = "TRIAL DAY: if the year went like this\n\n{report.write(trial)}"
+  @last_day = trial
+  text
+}
+
 fn Session.close_year(edit self) -> Text {
   heading = "ANNUAL STATEMENT, YEAR {@game.year}"
-  statement = "{heading}\n\n{report.write(@game.close_year())}"
+  closed = @game.close_year()
+  statement = "{heading}\n\n{report.write(closed)}"
+  @earlier.clear()
+  @last_day = closed
   @last_statement = statement
   match @game.ending() {
     none => "{statement}\n{listings.offers(@game)}"
@@ -74,7 +101,7 @@ fn farewell(ending: Ending, cash: Int) -> Text {
 fn Session.give(edit self, order: Order) -> Text {
   after = @game.after(order)
   reply = confirmation(order, @game, after)
-  @game = after
+  @earlier.push(replace(edit @game, after))
   reply
 }
 
