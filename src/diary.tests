@@ -12,7 +12,7 @@ test "a tenant's own trips, with each ride of the slowest" {
 
   expect write(statement, 11) == "Nobody rented that floor on that day.\n"
   expect write(statement, 12) == """
-    Legal (12) expects trips within 2m10s.
+    Legal (12) expects trips within 1m40s.
                     Trips  Slow  Avg wait  Door to door
     coming to work      1    0%        0s           29s
     going home          1    0%       17s           46s

@@ -87,7 +87,7 @@ test "trials and orders that were undone make no difference to the year" with sc
       "sign 2 1", "trial", "sign 3 3", "build", "trial", "undo", "undo", "next", "trips 2",
     ])
     expect wavering.count("TRIAL DAY") == 2
-    expect plain.contains("Nakai Mutual (1-2) expects trips within 3m20s.")
+    expect plain.contains("Nakai Mutual (1-2) expects trips within 2m40s.")
     expect after_heading(wavering) == after_heading(plain)
   })
 }

@@ -4,14 +4,14 @@ import random { Rng }
 // What's usual in each trade. `rate` is dollars a bay, and `staff` and `visitors` are per 10 bays.
 pub table Trade | title: Str | rate: Size | staff: Size | visitors: Size | floors: Size
     | patience: Duration {
-  law      | "Legal"     | 15_000 | 20 | 20  | 2 | 130s
-  trading  | "Capital"   | 18_000 | 30 | 3   | 2 | 120s
-  clinic   | "Clinic"    | 13_000 | 15 | 110 | 1 | 160s
-  software | "Software"  | 12_000 | 35 | 4   | 3 | 170s
-  insurer  | "Mutual"    | 11_000 | 40 | 10  | 3 | 190s
-  calls    | "Telesales" | 12_000 | 60 | 0   | 2 | 220s
-  studio   | "Studio"    | 9_000  | 25 | 15  | 1 | 230s
-  canteen  | "Canteen"   | 6_000  | 8  | 5   | 1 | 260s
+  law      | "Legal"     | 15_000 | 20 | 20  | 2 | 100s
+  trading  | "Capital"   | 18_000 | 30 | 3   | 2 | 90s
+  clinic   | "Clinic"    | 13_000 | 15 | 110 | 1 | 120s
+  software | "Software"  | 12_000 | 35 | 4   | 3 | 135s
+  insurer  | "Mutual"    | 11_000 | 40 | 10  | 3 | 150s
+  calls    | "Telesales" | 12_000 | 60 | 0   | 2 | 175s
+  studio   | "Studio"    | 9_000  | 25 | 15  | 1 | 185s
+  canteen  | "Canteen"   | 6_000  | 8  | 5   | 1 | 210s
 }
 
 // A time of day, as the time since midnight, give or take `spread`.
