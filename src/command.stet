@@ -13,6 +13,7 @@ pub type Command =
   | tower
   | offers
   | tenants
+  | rules
   | help
   | quit
 
@@ -34,6 +35,7 @@ pub table Verb | operands: Str   | purpose: Str {
   offers       | ""              | "list the firms that want space this year"
   tenants      | ""              | "list your tenants and their habits"
   tower        | ""              | "draw the tower"
+  rules        | ""              | "read the rules and prices"
   help         | ""              | "list the commands"
   quit         | ""              | "stop playing"
 }
@@ -82,6 +84,7 @@ pub fn parse(line: Str, height: Floor) -> Command {
     (:offers, []) => :offers
     (:tenants, []) => :tenants
     (:tower, []) => :tower
+    (:rules, []) => :rules
     (:help, []) => :help
     (:quit, []) => :quit
     else => fail Mistake.usage(verb)

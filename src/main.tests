@@ -97,3 +97,18 @@ test "a year that has ended can't be undone" with scenarios {
     expect transcript(["build", "next", "undo"]).contains("There's nothing to undo this year.")
   })
 }
+
+test "letting a floor that no car serves brings a warning, until one does" with scenarios {
+  with_game(() => {
+    output = transcript(["build", "sign 1 5", "serve A G-5"])
+    expect output.count("Warning: Crane Clinic (5) has a floor that nobody can reach.\n") == 1
+  })
+}
+
+test "help and rules" with scenarios {
+  with_game(() => {
+    expect transcript(["help"]).contains("serve SHAFTS FLOORS  choose where cars stop")
+    expect transcript(["rules"])
+      .contains("express     2     24  6s + 0.5s a floor  $400,000 + $24,000 a floor")
+  })
+}

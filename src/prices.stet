@@ -14,12 +14,12 @@ pub fn dollars(amount: Int) -> Text {
 // Each floor costs more than the one beneath it.
 pub fn floor_cost(floor: Floor) -> Size { 400_000 + 20_000 * floor }
 
-table car_cost(model: Model) -> Size {
+pub table car_cost(model: Model) -> Size {
   :local   => 150_000
   :express => 400_000
 }
 
-const cost_per_bay_cut = 12_000
+pub const cost_per_bay_cut = 12_000
 
 pub fn shaft_cost(shaft: Shaft) -> Size {
   car_cost(shaft.model) + cost_per_bay_cut * shaft.model.bays * shaft.floors_passed()
@@ -31,9 +31,9 @@ pub fn rework_cost(before: Shaft, after: Shaft) -> Size {
   cost_per_bay_cut * after.model.bays * (after.floors_passed() - shared)
 }
 
-const floor_upkeep = 60_000
+pub const floor_upkeep = 60_000
 
-table car_upkeep(model: Model) -> Size {
+pub table car_upkeep(model: Model) -> Size {
   :local   => 25_000
   :express => 60_000
 }

@@ -1,13 +1,14 @@
 // The conversation with the player: a line in, and some lines out. It uses no ports.
 import printf
-import unicode
-import ./command { Command, Verb }
+import ./command { Command }
 import ./diary
 import ./game { Ending, Game, Order, Years, most_stars }
+import ./guide
 import ./listings
 import ./picture
 import ./prices { dollars }
 import ./report
+import ./routes
 import ./statement { Statement }
 
 pub type Session {
@@ -25,9 +26,10 @@ pub fn Session.is_over(self) -> Bool { @has_quit or @game.ending() is not none }
 pub fn Session.welcome(self) -> Text {
   [
     "A TOWER AND ITS ELEVATORS (seed {@game.seed})\n",
+    guide.introduction(@game.last_year),
     picture.draw(@game.tower, @game.roll),
     listings.offers(@game),
-    "Type help for the commands.",
+    "Type help for the commands, or rules. To begin, try: sign 1 1, then trial, then next.",
   ].join("\n")
 }
 
@@ -57,7 +59,8 @@ fn Session.run(edit self, given: Command) -> Text {
     :tower => picture.draw(@game.tower, @game.roll)
     :offers => listings.offers(@game)
     :tenants => listings.tenants(@game)
-    :help => help()
+    :rules => guide.rules()
+    :help => guide.commands()
     :quit => {
       @has_quit = true
       "Goodbye."
@@ -120,7 +123,7 @@ fn confirmation(order: Order, before: Game, after: Game) -> Text {
     sentences.push("The space it frees will pay {dollars(-lost_rent)} a year.")
   }
 
-  sentences.join(" ")
+  ([sentences.join(" ")] + access_warnings(after)).join("\n")
 }
 
 fn what_was_done(order: Order, before: Game, after: Game) -> Text {
@@ -145,6 +148,11 @@ fn what_was_done(order: Order, before: Game, after: Game) -> Text {
   }
 }
 
-fn help() -> Text {
-  unicode.format_table(Verb.all.map(verb => [verb.usage(), verb.purpose]), [])
+// Warns of tenants who would be shut out if the year were played now.
+fn access_warnings(game: Game) -> List<Text> {
+  game.roll.leases
+    .filter(lease => lease.floors().any(floor => not routes.is_reachable(game.tower, floor)))
+    .map(
+      lease => "Warning: {lease.tenant.name} ({lease.address()}) has a floor that nobody can reach."
+    )
 }
