@@ -42,7 +42,7 @@ pub table Verb | operands: Str   | purpose: Str {
 
 pub fn Verb.usage(self) -> Text { "{@name} {@operands}".trim() }
 
-pub type Mistake = unknown_verb | usage(Verb) | not_a_floor | too_few_stops
+pub type Mistake = unknown_verb | usage(Verb) | not_a_floor | too_few_stops | no_shafts
 
 pub Mistake is Shown {
   fn text(self) -> Text {
@@ -51,6 +51,7 @@ pub Mistake is Shown {
       :usage(verb) => "Usage: {verb.usage()} ({verb.purpose})"
       :not_a_floor => "Write a floor as G or a number, and several as in G,4,7-12."
       :too_few_stops => "A car needs at least two floors to stop at."
+      :no_shafts => "Name at least one shaft, by its letter."
     }
   }
 }
@@ -123,5 +124,7 @@ fn parse_stops(words: [Str], height: Floor) -> Stops {
 }
 
 fn shaft_names(words: [Str]) -> List<Text> {
-  Set.of(items(words).map(name => name.upper_ascii())).keys()
+  names = Set.of(items(words).map(name => name.upper_ascii())).keys()
+  if names.is_empty() { fail Mistake.no_shafts }
+  names
 }

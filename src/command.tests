@@ -13,5 +13,6 @@ test "mistakes" {
   expect parse(each("build 0", "build -1", "build 1 2"), 9) fails Mistake.usage(:build)
   expect parse(each("local G-", "local -3", "local 1-2-3"), 9) fails Mistake.not_a_floor
   expect parse(each("local 3", "local 3,3", "local ,"), 9) fails Mistake.too_few_stops
+  expect parse(each("remove ,", "serve , G-4"), 9) fails Mistake.no_shafts
   expect parse("local G-99999999999", 9) fails Misfit.no_such_floor(99_999_999_999)
 }
