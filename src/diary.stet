@@ -14,7 +14,8 @@ pub fn write(statement: Statement, floor: Floor) -> Text {
     else return "Nobody rented that floor on that day.\n"
   lease = account.lease
   own = statement.trips.filter(trip => trip.tenant == lease.floor)
-  var text = "{lease.tenant.name} ({lease.address()}) expects trips within {times.span(lease.tenant.patience)}.\n"
+  patience = times.span(lease.tenant.patience)
+  var text = "{lease.tenant.name} ({lease.address()}) expects trips within {patience}.\n"
   if account.experience.turned_away > 0 {
     text.add("{account.experience.turned_away} of its people had no way to get upstairs.\n")
   }
@@ -46,14 +47,14 @@ fn rides_of(trips: [Trip]) -> List<Rides> {
 }
 
 fn story(tower: Tower, rides: Rides) -> Text {
-  var text = "The slowest began at {times.clock(rides[0].call.made_at)}, and took {times.span(door_to_door(rides))}:\n"
+  start = times.clock(rides[0].call.made_at)
+  var text = "The slowest began at {start}, and took {times.span(door_to_door(rides))}:\n"
   for ride in rides {
     shaft = tower.shafts.first_where(each => each.number == ride.shaft)
       else panic("rides are in this tower")
+    aboard = times.span(ride.arrived_at - ride.boarded_at)
     text.add("  waited {times.span(ride.wait())} on {floor_name(ride.call.from)}, ")
-    text.add(
-      "rode {shaft.name()} to {floor_name(ride.call.to)} in {times.span(ride.arrived_at - ride.boarded_at)}\n"
-    )
+    text.add("rode {shaft.name()} to {floor_name(ride.call.to)} in {aboard}\n")
   }
 
   text

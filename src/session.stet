@@ -139,7 +139,8 @@ fn what_was_done(order: Order, before: Game, after: Game) -> Text {
     :remove_lobby(floor) => "Floor {floor} is all offices again."
     :sign(_, floor) => {
       lease = after.roll.on_floor(floor) else panic("the floor was just let")
-      "{lease.tenant.name} takes {lease.address()} at {dollars(lease.full_rent(after.tower))} a year."
+      rent = dollars(lease.full_rent(after.tower))
+      "{lease.tenant.name} takes {lease.address()} at {rent} a year."
     }
     :evict(floor) => {
       lease = before.roll.on_floor(floor) else panic("the floor was let")

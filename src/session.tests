@@ -29,12 +29,12 @@ fn amount_after(reply: Str, label: Str) -> Int? {
 }
 
 test "whatever the player does, cash follows what was printed" (seed: u8, moves: List<Move>) {
-  var session = Session(seed, 20), cash = 2_500_000, paid = List<Int>()
+  var session = Session(seed, 20)
 
   // Whatever the first offer is, there's room for it.
   expect session.respond("sign 1 1").contains(" takes ")
-  cash = session.game.cash
-  paid.push(2_500_000 - cash)
+  var cash = session.game.cash
+  var paid: List<Int> = [2_500_000 - cash]
   for move in moves {
     if session.is_over() { return }
 

@@ -45,7 +45,7 @@ pub fn Shaft.stop_list(self) -> Text {
   var text = ""
   for i, stop in @stops {
     starts_run = i == 0 or @stops[i - 1] + 1 < stop
-    ends_run = not @stops.has(stop + 1)
+    ends_run = i == @stops.size - 1 or stop + 1 < @stops[i + 1]
     if starts_run { text.add(",{floor_name(stop)}") } else if ends_run { text.add("-{stop}") }
   }
 
