@@ -18,3 +18,27 @@
 6. Nobody is lost in the building: everyone who has a way to their floor gets there, and gets home.
 7. My money adds up: I can't spend what I don't have, no floor is let twice, and my cash changes by
    just what the statement shows.
+
+## Other rules
+The game's `rules` command gives the prices, the thresholds and how reputation works. These are the
+rest.
+- A shaft has one car. Space is never kept for a tenant: a new shaft or lobby takes it from let
+  floors too, and the tenant's rent and headcount shrink with it. With no bays left, it has nobody
+  and pays nothing.
+- The ground floor can't be let, but shafts have only its 20 bays there too.
+- Removing a shaft or a lobby, or shortening a shaft, is free and refunds nothing.
+- An order that's refused changes nothing, even if it names several shafts.
+- Offers lapse at the end of the year. Leases don't: a tenant stays until it leaves or is evicted.
+- People take the route with the fewest rides, and then the fewest floors, whatever the queues. They
+  board the first car that has room and stops where they need it. Nobody gives up waiting, so a
+  jammed day can run past midnight.
+- A car sweeps up and then down, and leaves a call to another car that's about to answer it. Until
+  11:00, an idle car goes back to its lowest stop.
+- A canteen serves 20 meals a day for each bay. A trip to it counts for the diner's employer.
+- Staff of a tenant with several floors go to meetings between them.
+- If any of a tenant's people have no way to their floor, it pays nothing for any of its floors.
+- A trip that takes exactly as long as the tenant's patience isn't slow.
+- The statement counts a wait on the floor where it was spent, so the morning queue is under G.
+  "Slow trips" is the tenant's own share, wherever its people waited, rounded up.
+- A trial plays a different day from the one that's judged, and changes nothing.
+- A game isn't saved. The end of the input ends it.
