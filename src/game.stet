@@ -168,6 +168,7 @@ pub fn Game.trial(self) -> Statement { statement.draw_up(@tower, @roll, @seed_fo
 pub fn Game.close_year(edit self) -> Statement {
   // Cash changes by just what the statement shows.
   claim @cash == old @cash + result.accounts.sum(account => account.rent) - result.upkeep
+  claim @reputation == stars_earned(old @reputation, result.accounts)
 
   closed = statement.draw_up(@tower, @roll, @seed_for(:typical_day))
   @cash += closed.rent - closed.upkeep
@@ -192,11 +193,22 @@ fn Game.act_on(edit self, account: Account) {
 
 // Each tenant who walks out costs a star. A year with tenants who are all content earns one.
 fn next_reputation(stars: Stars, accounts: [Account]) -> Stars {
+  claim result == stars_earned(stars, accounts)
+
+  // Grumbling alone never costs a star.
+  claim if accounts.all(account => account.verdict is :content | :grumbling) { result >= stars }
+
   if not accounts.is_empty() and accounts.all(account => account.verdict == :content) {
     return min(stars + 1, most_stars)
   }
 
   max(stars - accounts.count(account => account.verdict.leaves), 1)
+}
+
+spec fn stars_earned(stars: Int, accounts: [Account]) -> Int {
+  walkouts = accounts.count(account => account.verdict is :fed_up | :disgusted | :shut_out)
+  is_good_year = accounts.size > 0 and every account in accounts { account.verdict == :content }
+  (stars - walkouts + if is_good_year { 1 } else { 0 }).clamp(1, 5)
 }
 
 pub fn Game.ending(self) -> Ending? {

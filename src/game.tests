@@ -80,6 +80,24 @@ test "one car can't cope with four floors of telesales, but three can" {
   expect game.close_year().accounts.all(account => account.verdict == :content)
 }
 
+// Returns a game whose only tenant finds about a sixth of its trips slow.
+fn game_with_a_grumbler() -> Game {
+  var game = new_game()
+  tenant = Tenant { ..Tenant.typical("Voss", :calls), patience: 29s }
+  game.roll.sign(Lease { tenant, floor: 4 }, game.tower)
+  game
+}
+
+test "a tenant who grumbles costs no star, until it grumbles again and leaves" {
+  var game = game_with_a_grumbler()
+  expect game.close_year().accounts.map(account => account.verdict) == [:grumbling]
+  expect (game.roll.leases.size, game.reputation) == (1, 3)
+
+  second = game.close_year()
+  expect (second.accounts[0].verdict, second.rent) == (:fed_up, 19 * 13_920 * 9 / 10)
+  expect (game.roll.leases.size, game.reputation) == (0, 2)
+}
+
 test "the tower is sold after the last year, for what its remaining tenants bring in" {
   var game = game_with([(1, :studio), (2, :studio)], 1)
   _ = game.close_year()

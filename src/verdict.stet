@@ -60,6 +60,8 @@ pub data Account { lease: Lease, experience: Experience, verdict: Verdict, rent:
 
 pub fn settle(lease: Lease, full_rent: Size, trips: [Trip]) -> Account {
   claim result.lease == lease and result.rent <= full_rent
+  claim result.experience == experience_of(lease, trips)
+  claim follows_the_rules(result, full_rent)
 
   // Nobody pays for a floor that their people couldn't reach, or stays on it.
   claim if trips.any(trip => trip.tenant == lease.floor and trip.outcome is :no_way) {
@@ -71,9 +73,31 @@ pub fn settle(lease: Lease, full_rent: Size, trips: [Trip]) -> Account {
     result.rent == full_rent and not result.verdict.leaves
   }
 
+  // Nobody holds back rent two years running and stays.
+  claim if lease.is_grumbling and not result.verdict.leaves { result.rent == full_rent }
+
   experience = experience_of(lease, trips)
   verdict = experience.verdict(lease.is_grumbling)
   Account { lease, experience, verdict, rent: full_rent * verdict.percent_paid / 100 }
+}
+
+// What the `rules` command promises. The figures are written out again, so that a slip in the
+// Verdict table or in a threshold can't change them too.
+spec fn follows_the_rules(account: Account, full_rent: Int) -> Bool {
+  Experience { made, slow, turned_away } = account.experience
+  (verdict, rent) = (account.verdict, account.rent)
+  if turned_away > 0 { return verdict == :shut_out and rent == 0 and verdict.leaves }
+  if 4 * slow > made {
+    return verdict == :disgusted and rent == full_rent / 2 and verdict.leaves
+  }
+
+  if 10 * slow <= made {
+    return verdict == :content and rent == full_rent and not verdict.leaves
+  }
+
+  rent == 9 * full_rent / 10
+    and verdict.leaves == account.lease.is_grumbling
+    and verdict == if account.lease.is_grumbling { :fed_up } else { :grumbling }
 }
 
 spec fn went_well(trip: Trip, lease: Lease) -> Bool {
