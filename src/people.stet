@@ -30,15 +30,35 @@ const visit_length = Around { time: 40m, spread: 20m }
 pub const diners_per_bay = 20
 
 pub fn plan_day(tower: Tower, roll: RentRoll, seed: Int) -> List<Person> {
+  // Everyone is filed under the tenant who rents the floor that they came for, and plans to leave.
+  claim every person in result { is_filed_rightly(person, roll) and ends_at_home(person) }
+
+  // No office goes untried: someone comes to every let floor that has any space.
+  claim every lease in roll.leases { is_staffed(result, tower, lease, lease.tenant.floors) }
+
   var people = List<Person>(), canteens = open_canteens(tower, roll)
-  for lease in roll.leases.sorted_by(each => each.floor) {
+  leases = roll.leases.sorted_by(each => each.floor)
+  for done, lease in leases {
+    invariant every earlier in leases[..done] {
+      is_staffed(people, tower, earlier, earlier.tenant.floors)
+    }
+
     // With a generator each, signing one tenant doesn't change when another's people turn up.
     var rng = random.stream(seed, lease.floor)
     open_floors = lease.floors().filter(floor => routes.is_reachable(tower, floor))
-    for floor in lease.floors() {
+    spec before_lease = people
+    for level, floor in lease.floors() {
+      invariant before_lease.is_prefix_of(people)
+      invariant is_staffed(people, tower, lease, level)
+
+      spec before_floor = people
+      prove roll.leases.has(lease) and lease.covers(floor)
       bays = tower.free_bays(floor)
       meeting_floors = open_floors.filter(other => other != floor)
-      for _ in 0..lease.tenant.staff_in(bays) {
+      for hired in 0..lease.tenant.staff_in(bays) {
+        invariant before_floor.is_prefix_of(people)
+        invariant hired == 0 or has_someone_for(people, lease.floor, floor)
+
         goes_out = rng.below(100) < lease.tenant.habits.percent_out_to_lunch
         lunch_floor = if goes_out and open_floors.has(floor) {
           some(book_lunch(edit canteens, floor))
@@ -49,11 +69,44 @@ pub fn plan_day(tower: Tower, roll: RentRoll, seed: Int) -> List<Person> {
         people.push(worker(edit rng, lease, floor, lunch_floor, meeting_floors))
       }
 
-      for _ in 0..lease.tenant.visitors_to(bays) { people.push(visitor(edit rng, lease, floor)) }
+      for _ in 0..lease.tenant.visitors_to(bays) {
+        invariant before_floor.is_prefix_of(people)
+        invariant bays == 0 or has_someone_for(people, lease.floor, floor)
+
+        people.push(visitor(edit rng, lease, floor))
+      }
     }
   }
 
   people
+}
+
+pub spec fn comes_for(person: Person, floor: Int) -> Bool {
+  person.errands.size > 0 and person.errands[0].to == floor
+}
+
+spec fn is_filed_rightly(person: Person, roll: RentRoll) -> Bool {
+  person.errands.size > 0
+    and roll.leases.any(
+      lease => person.tenant == lease.floor and lease.covers(person.errands[0].to)
+    )
+}
+
+// Says whether the tenant has someone on each of its lowest `count` floors that has room.
+pub spec fn is_staffed(people: [Person], tower: Tower, lease: Lease, count: Int) -> Bool {
+  every floor: Floor {
+    if lease.floor <= floor < lease.floor + count and tower.free_bays(floor) > 0 {
+      has_someone_for(people, lease.floor, floor)
+    }
+  }
+}
+
+pub spec fn has_someone_for(people: [Person], tenant: Int, floor: Int) -> Bool {
+  people.any(person => person.tenant == tenant and comes_for(person, floor))
+}
+
+spec fn ends_at_home(person: Person) -> Bool {
+  person.errands.size > 0 and person.errands[person.errands.size - 1].to == ground
 }
 
 fn worker(
@@ -63,6 +116,14 @@ fn worker(
   lunch_floor: Floor?,
   meeting_floors: [Floor],
 ) -> Person {
+  claim result.tenant == lease.floor and comes_for(result, desk) and ends_at_home(result)
+
+  // Staff arrive and go to lunch at their own employer's hours.
+  claim is_near(result.errands[0].not_before, lease.tenant.habits.arrival)
+  claim if lunch_floor is some(to) {
+    result.errands[1].to == to and is_near(result.errands[1].not_before, lease.tenant.habits.lunch)
+  }
+
   habits = lease.tenant.habits
   arrival = draw(edit rng, habits.arrival)
   var errands: List<Errand> = [Errand { purpose: :arriving, to: desk, not_before: arrival }]
@@ -82,6 +143,8 @@ fn worker(
 }
 
 fn visitor(edit rng: Rng, lease: Lease, floor: Floor) -> Person {
+  claim result.tenant == lease.floor and comes_for(result, floor) and ends_at_home(result)
+
   up = Errand { purpose: :visiting, to: floor, not_before: draw(edit rng, visiting_hours) }
   down = Errand { purpose: :visiting, to: ground, stay: draw(edit rng, visit_length) }
   Person { tenant: lease.floor, errands: [up, down] }
@@ -89,8 +152,14 @@ fn visitor(edit rng: Rng, lease: Lease, floor: Floor) -> Person {
 
 // Times near the middle are the likeliest.
 fn draw(edit rng: Rng, around: Around) -> Duration {
+  claim is_near(result, around)
+
   spread = around.spread.seconds()
   around.time + 1s * (rng.between(0, spread) - rng.between(0, spread))
+}
+
+spec fn is_near(time: Duration, around: Around) -> Bool {
+  around.time - around.spread <= time <= around.time + around.spread
 }
 
 data Canteen { floor: Floor, meals_left: Int }
