@@ -49,3 +49,36 @@ test "a route is a real one, with the fewest rides" (
 
   expect at == to
 }
+
+// Tries every way of exactly this many rides, and returns the fewest floors that one passes.
+fn least_distance(tower: Tower, from: Floor, to: Floor, rides: Int) -> Int? {
+  if rides == 1 {
+    return if can_get(tower, from, to, 1) { (to - from).abs() } else { none }
+  }
+
+  ([ground] + tower.lobbies)
+    .filter(stop => can_get(tower, from, stop, 1))
+    .filter_map(stop => (stop - from).abs() + try least_distance(tower, stop, to, rides - 1))
+    .min()
+}
+
+test "of the routes with the fewest rides, people take one with the fewest floors" (
+  sample: SampleTower,
+) {
+  tower = sample.build()
+  for from in 0..=sample_height {
+    for to in 0..=sample_height {
+      if from == to { continue }
+      exits = find(tower, from, to) else continue
+
+      var at: Floor = from, distance = 0
+      for exit in exits { distance += (exit - replace(edit at, exit)).abs() }
+      expect least_distance(tower, from, to, exits.size) == distance
+    }
+  }
+}
+
+test "a short last ride doesn't make up for a long first one" {
+  tower = tower_of(9, [(:express, [0, 3, 9]), (:local, [3, 8, 9])], [9, 3])
+  expect find(tower, 0, 8) == [3, 8]
+}
