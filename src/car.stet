@@ -18,9 +18,11 @@ pub type Car {
   claim @shaft.stops.has(@floor)
   // Nobody is trapped in a car that can't let them out where they're going.
   claim every rider in @riders { @shaft.stops.has(rider.call.to) }
+  // Nobody got in where it doesn't stop.
+  claim every rider in @riders { @shaft.stops.has(rider.call.from) }
 
 pub fn Car.new(shaft: Shaft) -> Car {
-  claim result.shaft == shaft
+  claim result.shaft == shaft and result.riders.is_empty()
 
   Car { shaft, floor: shaft.bottom(), riders: [] }
 }
@@ -60,6 +62,8 @@ pub fn Car.let_out(edit self) -> List<Rider> {
   claim every rider in result { rider.call.to == @floor }
   claim every rider in @riders { rider.call.to != @floor }
   claim result.size + @riders.size == (old @riders).size
+  claim result == (old @riders).filter(rider => rider.call.to == @floor)
+  claim @riders == (old @riders).filter(rider => rider.call.to != @floor)
   claim @shaft == old @shaft and @floor == old @floor
 
   leaving = @riders.filter(rider => rider.call.to == @floor)

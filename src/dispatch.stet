@@ -1,7 +1,7 @@
 // Runs the cars. Each sweeps up and then down, picks up the people who are going its way, and
 // leaves alone the calls that another car is about to answer.
 import ./car { Call, Car, Rider }
-import ./shaft { Floor }
+import ./shaft { Floor, Shaft }
 import ./tower { Tower }
 
 const door_time = 3s
@@ -16,6 +16,15 @@ const morning_ends = 11h
 pub data Ride { shaft: Size, call: Call, boarded_at: Duration, arrived_at: Duration }
 
 pub fn Ride.wait(self) -> Duration { @boarded_at - @call.made_at }
+
+// Says whether the ride was in one of these shafts, between two floors that it serves.
+pub spec fn is_possible(ride: Ride, shafts: [Shaft]) -> Bool {
+  shafts.any(shaft => shaft.number == ride.shaft and serves(shaft, ride.call))
+}
+
+spec fn serves(shaft: Shaft, call: Call) -> Bool {
+  shaft.stops.has(call.from) and shaft.stops.has(call.to)
+}
 
 type Direction = up | down
 
@@ -38,14 +47,34 @@ pub type Dispatcher {
   landings: List<List<Call>>,  // the queue on each floor, longest wait first
 }
 
+pub spec fn Dispatcher.shafts(self) -> [Shaft] { @elevators.map(elevator => elevator.car.shaft) }
+
+// Counts how often this call is in a queue or aboard a car.
+pub spec fn Dispatcher.holds(self, call: Call) -> Int {
+  @landings.sum(queue => queue.count(each => each == call))
+    + @elevators.sum(elevator => elevator.holds(call))
+}
+
+spec fn Elevator.holds(self, call: Call) -> Int { @car.riders.count(rider => rider.call == call) }
+
 pub fn Dispatcher.new(tower: Tower) -> Dispatcher {
+  claim result.shafts() == tower.shafts
+  claim every call: Call { result.holds(call) == 0 }
+
   Dispatcher {
     elevators: tower.shafts.map(shaft => Elevator { car: Car(shaft) }),
     landings: List.filled(tower.height + 1, List<Call>()),
   }
 }
 
-pub fn Dispatcher.add_call(edit self, call: Call) { @landings[call.from].push(call) }
+pub fn Dispatcher.add_call(edit self, call: Call) {
+  claim @shafts() == (old self).shafts()
+  claim every each: Call {
+    @holds(each) == (old self).holds(each) + if each == call { 1 } else { 0 }
+  }
+
+  @landings[call.from].push(call)
+}
 
 // Returns when a car will next finish what it's doing, or none if they're all idle.
 pub fn Dispatcher.next_event(self, now: Duration) -> Duration? {
@@ -54,12 +83,32 @@ pub fn Dispatcher.next_event(self, now: Duration) -> Duration? {
 
 // Gives each car that's free its next thing to do, and returns the rides that end now.
 pub fn Dispatcher.advance(edit self, now: Duration) -> List<Ride> {
+  claim @shafts() == (old self).shafts()
+  claim every ride in result { is_possible(ride, @shafts()) and ride.arrived_at == now }
+
+  // Nobody vanishes or is carried twice: a call is held until it ends in just one ride.
+  claim every call: Call {
+    @holds(call) + result.count(ride => ride.call == call) == (old self).holds(call)
+  }
+
   var rides = List<Ride>()
   for index in 0..@elevators.size {
+    invariant every call: Call {
+      @holds(call) + rides.count(ride => ride.call == call) == (old self).holds(call)
+    }
+
     if @elevators[index].busy_until > now { continue }
 
     number = @elevators[index].car.shaft.number
-    for rider in @operate(index, now) {
+    leaving = @operate(index, now)
+    spec before = rides
+    for done, rider in leaving {
+      invariant every call: Call {
+        rides.count(ride => ride.call == call)
+          == before.count(ride => ride.call == call)
+            + leaving[..done].count(each => each.call == call)
+      }
+
       rides.push(Ride {
         shaft: number,
         call: rider.call,
@@ -74,6 +123,12 @@ pub fn Dispatcher.advance(edit self, now: Duration) -> List<Ride> {
 
 // Returns the people who got out.
 fn Dispatcher.operate(edit self, index: Size, now: Duration) -> List<Rider> {
+  claim @shafts() == (old self).shafts()
+  claim every rider in result { serves(@shafts()[index], rider.call) }
+  claim every call: Call {
+    @holds(call) + result.count(rider => rider.call == call) == (old self).holds(call)
+  }
+
   leaving = @elevators[index].car.let_out()
   stop = @next_stop(@elevators[index], now)
   edit elevator = @elevators[index]
@@ -97,6 +152,12 @@ fn Dispatcher.operate(edit self, index: Size, now: Duration) -> List<Rider> {
 
 // Returns how many got in.
 fn Elevator.load(edit self, edit queue: List<Call>, now: Duration) -> Size {
+  claim @car.shaft == old @car.shaft
+  claim every call: Call {
+    @holds(call) + queue.count(each => each == call)
+      == (old self).holds(call) + (old queue).count(each => each == call)
+  }
+
   var left = List<Call>()
   for call in queue {
     if not (@heading.leads(call.from, call.to) and @car.board(call, now)) { left.push(call) }
