@@ -31,11 +31,28 @@ pub fn all_rides(trips: [Trip]) -> List<Ride> {
 
 // Returns the trips in the order that they ended. The day goes on until everyone is home.
 pub fn play(tower: Tower, people: [Person]) -> List<Trip> {
+  // Every ride was in a car that serves both its ends, and is filed under its rider's own tenant.
+  claim every trip in result { is_true_record(trip, tower, people) }
+
+  // Anyone who has no way to the floor that they came for is recorded as turned away.
+  claim every person in people { gets_in_or_is_recorded(person, tower, result) }
+
   var day = Day { tower, travelers: people.map(person => Traveler { person }) }
   var dispatcher = Dispatcher(tower), now = 0s
-  for index in 0..people.size { day.start_errand(index, now) }
+  for index in 0..people.size {
+    invariant day.tower == tower and day.people() == people
+    invariant every i in index..people.size { day.travelers[i].is_at_the_door() }
+    invariant every person in people[..index] { gets_in_or_is_recorded(person, tower, day.trips) }
 
+    day.start_errand(index, now)
+  }
+
+  spec turned_away = day.trips
   while earlier(day.calls.peek()?.made_at, dispatcher.next_event(now)) is some(next) {
+    invariant day.tower == tower and day.people() == people
+    invariant dispatcher.shafts() == tower.shafts
+    invariant turned_away.is_prefix_of(day.trips)
+
     now = next
     while day.calls.peek()?.made_at == now {
       dispatcher.add_call(day.calls.pop(is_sooner) else panic("a call was just seen"))
@@ -49,6 +66,21 @@ pub fn play(tower: Tower, people: [Person]) -> List<Trip> {
   }
 
   take day.trips
+}
+
+pub spec fn is_true_record(trip: Trip, tower: Tower, people: [Person]) -> Bool {
+  :made(rides) = trip.outcome else return true
+  every ride in rides {
+    dispatch.is_possible(ride, tower.shafts)
+      and ride.call.person < people.size
+      and people[ride.call.person].tenant == trip.tenant
+  }
+}
+
+pub spec fn gets_in_or_is_recorded(person: Person, tower: Tower, trips: [Trip]) -> Bool {
+  person.errands.size == 0
+    or routes.has_way(tower, ground, person.errands[0].to)
+    or trips.any(trip => trip.tenant == person.tenant and trip.outcome is :no_way)
 }
 
 fn earlier(a: Duration?, b: Duration?) -> Duration? {
@@ -72,8 +104,31 @@ type Day {
   known_routes: Map<(Floor, Floor), List<Floor>?> = Map(),
   trips: List<Trip> = [],
 }
+  claim every trip in @trips {
+    is_true_record(trip, @tower, @travelers.map(traveler => traveler.person))
+  }
+  claim every index, traveler in @travelers {
+    every ride in traveler.rides {
+      ride.call.person == index and dispatch.is_possible(ride, @tower.shafts)
+    }
+  }
+  // No route is remembered that isn't there.
+  claim every (from, to), route in @known_routes {
+    (route is not none) == routes.has_way(@tower, from, to)
+  }
+
+spec fn Day.people(self) -> [Person] { @travelers.map(traveler => traveler.person) }
+
+spec fn Traveler.is_at_the_door(self) -> Bool { @floor == ground and @errands_done == 0 }
 
 fn Day.start_errand(edit self, index: Size, now: Duration) {
+  claim @tower == old @tower and @people() == (old self).people()
+  claim (old @trips).is_prefix_of(@trips)
+  claim every i in 0..@travelers.size { i == index or @travelers[i] == (old @travelers)[i] }
+  claim if (old @travelers)[index].is_at_the_door() {
+    gets_in_or_is_recorded(@travelers[index].person, @tower, @trips)
+  }
+
   edit traveler = @travelers[index]
   errand = traveler.person.errands.get(traveler.errands_done) else return
   from = traveler.floor
@@ -90,6 +145,10 @@ fn Day.start_errand(edit self, index: Size, now: Duration) {
 }
 
 fn Day.end_ride(edit self, ride: Ride) {
+  proved require dispatch.is_possible(ride, @tower.shafts)
+  claim @tower == old @tower and @people() == (old self).people()
+  claim (old @trips).is_prefix_of(@trips)
+
   index = ride.call.person
   edit traveler = @travelers[index]
   traveler.floor = traveler.exits.remove(0)

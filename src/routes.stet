@@ -56,6 +56,10 @@ pub fn find(tower: Tower, from: Floor, to: Floor) -> List<Floor>? {
   none
 }
 
+pub spec fn has_way(tower: Tower, from: Floor, to: Floor) -> Bool {
+  any rides: Size { is_within(tower, from, to, rides) }
+}
+
 // Says whether a person could get there in this many rides or fewer.
 pub spec fn is_within(tower: Tower, from: Floor, to: Floor, rides: Int) -> Bool {
   if rides <= 0 { return from == to }
@@ -112,7 +116,7 @@ spec fn can_go_on(tower: Tower, from: Floor, way: Way) -> Bool {
 }
 
 pub fn is_reachable(tower: Tower, floor: Floor) -> Bool {
-  claim result == any rides: Size { is_within(tower, 0, floor, rides) }
+  claim result == has_way(tower, ground, floor)
 
   prove is_within(tower, 0, 0, 0)
   floor == ground or find(tower, ground, floor) is not none

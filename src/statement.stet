@@ -3,6 +3,8 @@ import ./day { Trip }
 import ./lease { RentRoll }
 import ./people
 import ./prices
+import ./routes
+import ./shaft { Floor, ground }
 import ./tower { Tower }
 import ./verdict { Account }
 
@@ -22,6 +24,17 @@ pub fn draw_up(tower: Tower, roll: RentRoll, day_seed: Int) -> Statement {
   }
 
   claim result.rent == result.accounts.sum(account => account.rent)
+
+  // Nobody pays for offices that can't be reached, or stays in them.
+  claim every account in result.accounts {
+    every floor: Floor {
+      if account.lease.covers(floor)
+          and tower.free_bays(floor) > 0
+          and not routes.has_way(tower, ground, floor) {
+        account.rent == 0 and account.verdict.leaves
+      }
+    }
+  }
 
   trips = day.play(tower, people.plan_day(tower, roll, day_seed))
   accounts = roll.leases.map(lease => verdict.settle(lease, lease.full_rent(tower), trips))

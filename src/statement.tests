@@ -1,0 +1,31 @@
+import ./lease { Lease }
+import ./sample { roll_of, tower_of }
+import ./shaft { Stops }
+import ./tenant { Tenant }
+import ./verdict { Experience }
+
+// Each floor has 38 staff and 38 visitors. One law firm is on floor 1, and another on 2 to 4.
+fn year_with(stops: Stops) -> Statement {
+  tower = tower_of(4, [(:local, stops)])
+  var roll = roll_of(tower, [(1, :law)])
+  roll.sign(Lease { tenant: Tenant { ..Tenant.typical("Voss", :law), floors: 3 }, floor: 2 }, tower)
+  draw_up(tower, roll, 1)
+}
+
+test "a tenant with several floors counts the trips to and from all of them" {
+  year = year_with([0, 1, 2, 3, 4])
+
+  // With one car and no canteen, a trip is one ride, and its floors show whose it was.
+  rides = day.all_rides(year.trips)
+  for account in year.accounts {
+    own = rides.filter(ride => account.lease.covers(max(ride.call.from, ride.call.to)))
+    slow = own.count(ride => ride.arrived_at - ride.call.made_at > 100s)
+    expect account.experience == Experience { made: own.size, slow }
+  }
+}
+
+test "one floor with no way to it costs the rent of the whole lease, and of no other" {
+  year = year_with(each([0, 1, 3, 4], [0, 1, 2, 4]))
+  expect year.accounts.map(account => Int(account.experience.turned_away)) == [0, 76]
+  expect year.accounts.map(account => Int(account.rent)) == [19 * 15_600, 0]
+}
