@@ -168,7 +168,12 @@ pub fn Game.trial(self) -> Statement { statement.draw_up(@tower, @roll, @seed_fo
 pub fn Game.close_year(edit self) -> Statement {
   // Cash changes by just what the statement shows.
   claim @cash == old @cash + result.accounts.sum(account => account.rent) - result.upkeep
+
+  // The statement is for the tower and the tenants as the player left them, and sets the
+  // reputation.
   claim @reputation == stars_earned(old @reputation, result.accounts)
+  claim result == statement.draw_up(old @tower, old @roll, (old self).seed_for(:typical_day))
+  claim @tower == old @tower and @year == old @year + 1 and @last_year == old @last_year
 
   closed = statement.draw_up(@tower, @roll, @seed_for(:typical_day))
   @cash += closed.rent - closed.upkeep

@@ -1,3 +1,4 @@
+import ./day { Trip }
 import ./sample { roll_of }
 import ./tenant { Trade }
 
@@ -53,6 +54,27 @@ test "a good year pays the rent less the upkeep, and brings more offers" {
   expect game.cash == 2_500_000 + 19 * 9_360 - 4 * 60_000 - 25_000
   expect (game.year, game.reputation, game.offers.size, game.roll.leases.size) == (2, 4, 6, 1)
   expect game.ending() is none
+}
+
+test "upkeep is charged for each floor and each kind of car, and not for a lobby" {
+  var game = new_game().after(:build(1)).after(:add_shaft(:express, [0, 5])).after(:add_lobby(5))
+  cash = game.cash
+  expect game.close_year().upkeep == 5 * 60_000 + 25_000 + 60_000
+  expect game.cash == cash - 385_000
+}
+
+test "a trial is never the day that's judged, and no two years or games share a day" (seed: u32) {
+  var days = List<List<Trip>>()
+  for other in 0..2 {
+    var game = Game(seed +% u32(other), 20)
+    game.roll = roll_of(game.tower, [(1, :studio)])
+    for _ in 0..3 {
+      days.push(game.trial().trips)
+      days.push(game.close_year().trips)
+    }
+  }
+
+  for i, day in days { expect not days[..i].has(day) }
 }
 
 test "a tenant who is cut off pays nothing, leaves and costs a star" {

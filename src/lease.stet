@@ -30,6 +30,10 @@ pub proof fn higher_pays_more(rate: Size, low: Floor, high: Floor, bays: Size) {
 
 // Returns a year's rent, if the tenant is content.
 pub fn Lease.full_rent(self, tower: Tower) -> Size {
+  // Each of its floors is paid for once, by the bays left there, with 4% added for each floor up.
+  claim result == range_list(0, @tenant.floors)
+    .sum(i => @tenant.rate * tower.free_bays(@floor + i) * (100 + 4 * (@floor + i)) / 100)
+
   @floors().sum(floor => floor_rent(@tenant.rate, floor, tower.free_bays(floor)))
 }
 
@@ -60,6 +64,10 @@ pub fn RentRoll.full_rent(self, tower: Tower) -> Size {
 }
 
 pub fn RentRoll.sign(edit self, take lease: Lease, tower: Tower) {
+  // Any floors that exist, are upstairs and are empty can be let, and no others.
+  claim succeeds == (old self).has_room_for(old lease, tower)
+  claim @leases == if succeeds { old @leases + [old lease] } else { old @leases }
+
   if lease.floor == ground { fail LeaseProblem.on_the_ground }
   if lease.top() > tower.height { fail Misfit.no_such_floor(lease.top()) }
   for floor in lease.floor..lease.top() + 1 {
@@ -67,6 +75,14 @@ pub fn RentRoll.sign(edit self, take lease: Lease, tower: Tower) {
   }
 
   @leases.push(lease)
+}
+
+spec fn RentRoll.has_room_for(self, lease: Lease, tower: Tower) -> Bool {
+  lease.floor >= 1
+    and lease.floor + lease.tenant.floors - 1 <= tower.height
+    and every floor: Floor {
+      if lease.covers(floor) { not @leases.any(other => other.covers(floor)) }
+    }
 }
 
 pub fn RentRoll.end(edit self, floor: Floor) -> Lease {

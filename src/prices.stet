@@ -40,7 +40,16 @@ pub table car_upkeep(model: Model) -> Size {
 
 // Returns a year's running costs, which are the same whether the floors are let or not.
 pub fn upkeep(tower: Tower) -> Size {
+  claim result == advertised_upkeep(tower)
+
   floor_upkeep * tower.height + tower.shafts.sum(shaft => car_upkeep(shaft.model))
+}
+
+// The figures are written out again, so that a slip in those above can't change them too.
+pub spec fn advertised_upkeep(tower: Tower) -> Int {
+  60_000 * tower.height
+    + 25_000 * tower.shafts.count(shaft => shaft.model == :local)
+    + 60_000 * tower.shafts.count(shaft => shaft.model == :express)
 }
 
 // A buyer pays this many years of the profit from the tenants who are staying.

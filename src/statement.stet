@@ -24,6 +24,11 @@ pub fn draw_up(tower: Tower, roll: RentRoll, day_seed: Int) -> Statement {
   }
 
   claim result.rent == result.accounts.sum(account => account.rent)
+  claim result.upkeep == prices.advertised_upkeep(tower)
+
+  // The trips are those of this day's plans, in this tower.
+  claim result.tower == tower
+  claim result.trips == day.play(tower, people.plan_day(tower, roll, day_seed))
 
   // Nobody pays for offices that can't be reached, or stays in them.
   claim every account in result.accounts {
