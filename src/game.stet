@@ -175,16 +175,69 @@ pub fn Game.close_year(edit self) -> Statement {
   claim result == statement.draw_up(old @tower, old @roll, (old self).seed_for(:typical_day))
   claim @tower == old @tower and @year == old @year + 1 and @last_year == old @last_year
 
+  // Those whose verdict is to leave are gone. The rest stay, and remember whether they grumbled.
+  claim every floor: Floor { @roll.lease_on(floor) == renewal(result.accounts, floor) }
+
   closed = statement.draw_up(@tower, @roll, @seed_for(:typical_day))
   @cash += closed.rent - closed.upkeep
-  for account in closed.accounts { @act_on(account) }
+  spec before = self
+  for done, account in closed.accounts {
+    invariant identical(self, Game { ..before, roll: @roll })
+    invariant every floor: Floor {
+      @roll.lease_on(floor)
+        == if closed.accounts[..done].any(each => each.lease.covers(floor)) {
+          renewal(closed.accounts, floor)
+        } else {
+          before.roll.lease_on(floor)
+        }
+    }
+
+    prove account.lease == before.roll.leases[done]
+    prove every floor: Floor {
+      if account.lease.covers(floor) {
+        not closed.accounts[..done].any(each => each.lease.covers(floor))
+      }
+    }
+
+    prove every floor: Floor {
+      if account.lease.covers(floor) {
+        before.roll.lease_on(floor) == account.lease
+          and renewal(closed.accounts, floor) == renewed(account)
+      }
+    }
+
+    prove account.lease.covers(account.lease.floor)
+    @act_on(account)
+  }
+
   @reputation = next_reputation(@reputation, closed.accounts)
   @year += 1
   @invite_offers()
   closed
 }
 
+// Returns the lease that a floor should have once these accounts are closed.
+spec fn renewal(accounts: [Account], floor: Floor) -> Lease? {
+  index = try accounts.find_where(account => account.lease.covers(floor))
+  renewed(accounts[index])
+}
+
+spec fn renewed(account: Account) -> Lease? {
+  match account.verdict {
+    :content => Lease { ..account.lease, is_grumbling: false }
+    :grumbling => Lease { ..account.lease, is_grumbling: true }
+    :fed_up | :disgusted | :shut_out => none
+  }
+}
+
 fn Game.act_on(edit self, account: Account) {
+  proved require @roll.lease_on(account.lease.floor) == account.lease
+  claim identical(self, Game { ..old self, roll: @roll })
+  claim every floor: Floor {
+    @roll.lease_on(floor)
+      == if account.lease.covers(floor) { renewed(account) } else { (old @roll).lease_on(floor) }
+  }
+
   {
     if account.verdict.leaves {
       _ = @roll.end(account.lease.floor)

@@ -59,6 +59,10 @@ pub fn RentRoll.on_floor(self, floor: Floor) -> read Lease? {
   @leases.first_where(lease => lease.covers(floor))
 }
 
+pub spec fn RentRoll.lease_on(self, floor: Floor) -> Lease? {
+  @leases[try @leases.find_where(lease => lease.covers(floor))]
+}
+
 pub fn RentRoll.full_rent(self, tower: Tower) -> Size {
   @leases.sum(lease => lease.full_rent(tower))
 }
@@ -86,11 +90,35 @@ spec fn RentRoll.has_room_for(self, lease: Lease, tower: Tower) -> Bool {
 }
 
 pub fn RentRoll.end(edit self, floor: Floor) -> Lease {
+  // All of that lease's floors fall vacant, and no others.
+  claim if (old self).lease_on(floor) is some(lease) {
+    succeeds and result == lease
+  } else {
+    fails and self == old self
+  }
+
+  claim if succeeds {
+    every other: Floor {
+      @lease_on(other) == if result.covers(other) { none } else { (old self).lease_on(other) }
+    }
+  }
+
   index = @leases.find_where(lease => lease.covers(floor)) else fail LeaseProblem.not_let
   @leases.remove(index)
 }
 
 pub fn RentRoll.set_grumbling(edit self, floor: Floor, is_grumbling: Bool) {
+  claim if (old self).lease_on(floor) is some(lease) {
+    succeeds and every other: Floor {
+      @lease_on(other)
+        == if lease.covers(other) {
+          some(Lease { ..lease, is_grumbling })
+        } else {
+          (old self).lease_on(other)
+        }
+    }
+  }
+
   index = @leases.find_where(lease => lease.covers(floor)) else fail LeaseProblem.not_let
   @leases[index].is_grumbling = is_grumbling
 }
