@@ -1,4 +1,5 @@
 import ./day { Trip }
+import ./plain_game { PlainGame, any_order }
 import ./sample { roll_of }
 import ./tenant { Trade }
 
@@ -130,4 +131,45 @@ test "a year that ends in debt ends the game" {
   var game = new_game().after(:build(4))
   _ = game.close_year()
   expect game.cash == -125_000 and game.ending() == :bankrupt
+}
+
+test "the last dollar can be spent, and owing nothing isn't bankruptcy" {
+  (order, cost) = each((Order.build(1), 500_000), (Order.add_lobby(1), 250_000))
+  var game = new_game()
+  game.cash = cost
+  expect game.after(order).cash == 0 and game.after(order).ending() is none
+
+  game.cash -= 1
+  expect game.after(order) fails Refusal.too_costly(_)
+}
+
+test "debt in the last year loses the tower before it can be sold" {
+  var game = new_game(1).after(:build(4))
+  _ = game.close_year()
+  expect game.ending() == :bankrupt
+}
+
+type Purse = Int where 0 <= it <= 40
+
+test "orders are accepted, priced and carried out as a plain model says" (seed: u32, purse: Purse) {
+  var game = Game(seed, 20), rng = random.new(seed)
+  game.cash = 500_000 * purse
+  var model = PlainGame.of(game)
+  for _ in 0..120 {
+    order = any_order(edit rng)
+    expected = model.after(order)
+    expect game.accepts(order) == (expected is not none)
+
+    model = expected else continue
+    game = game.after(order)
+    expect PlainGame.of(game) == model
+    for floor in 0..=game.tower.height {
+      expect game.tower.free_bays(floor) == model.free_bays(floor)
+    }
+  }
+}
+
+fn Game.accepts(self, order: Order) -> Bool {
+  _ = @after(order) catch _ { return false }
+  true
 }

@@ -26,6 +26,8 @@ pub type Tower {
   claim every floor: Floor { used_bays(@shafts, @lobbies, floor) <= floor_bays }
   // No shaft sticks out of the roof.
   claim every shaft in @shafts { shaft.top() <= @height }
+  // A number names one shaft, so an order or a ride can't be put down to the wrong one.
+  claim every number: Size { @shafts.count(shaft => shaft.number == number) <= 1 }
 
 fn used_bays(shafts: [Shaft], lobbies: [Floor], floor: Floor) -> Int {
   shafts.sum(shaft => shaft.bays_on(floor)) + if lobbies.has(floor) { lobby_bays } else { 0 }
@@ -43,6 +45,8 @@ pub fn Tower.free_bays(self, floor: Floor) -> Int {
 pub fn Tower.add_floors(edit self, count: Size) { @height += count }
 
 pub fn Tower.add_shaft(edit self, take shaft: Shaft) {
+  proved require @shafts.all(other => other.number != shaft.number)
+
   // The shaft takes the same space on every floor from its lowest stop to its highest, and no more.
   claim if succeeds {
     every floor: Floor {
@@ -50,6 +54,8 @@ pub fn Tower.add_shaft(edit self, take shaft: Shaft) {
     }
   }
 
+  // It's refused only if it doesn't fit.
+  claim succeeds == (old self).has_room_for(old shaft)
   claim if fails { identical(self, old self) }
 
   if shaft.top() > @height { fail Misfit.no_such_floor(shaft.top()) }
@@ -71,6 +77,10 @@ pub fn Tower.remove_shaft(edit self, index: Size) -> Shaft {
   @shafts.remove(index)
 }
 
+spec fn Tower.has_room_for(self, shaft: Shaft) -> Bool {
+  shaft.top() <= @height and every floor: Floor { space_taken(shaft, floor) <= @free_bays(floor) }
+}
+
 spec fn space_taken(shaft: Shaft, floor: Int) -> Int {
   is_inside = shaft.stops[0] <= floor <= shaft.stops[shaft.stops.size - 1]
   if is_inside { shaft.model.bays } else { 0 }
@@ -78,6 +88,8 @@ spec fn space_taken(shaft: Shaft, floor: Int) -> Int {
 
 // Returns the lowest number that no shaft has.
 pub fn Tower.unused_number(self) -> Size {
+  claim @shafts.all(shaft => shaft.number != result)
+
   var number: Size = 0
   while @shafts.any(shaft => shaft.number == number) { number += 1 }
   number

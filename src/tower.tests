@@ -43,3 +43,11 @@ test "a transfer lobby takes space on its own floor" {
   tower.remove_lobby(1)
   expect tower.free_by_floor() == [20, 20, 2, 2]
 }
+
+test "a lobby can take a floor's last three bays, but can't go above the roof" {
+  var tower = Tower(3)
+  for _ in 0..17 { tower.add(:local, [2, 3]) }
+  tower.add_lobby(3)
+  expect tower.free_by_floor() == [20, 20, 3, 0]
+  expect tower.add_lobby(4) fails :no_such_floor(4)
+}
