@@ -1,5 +1,7 @@
+import ./lease { Lease }
 import ./people { Errand, Person }
-import ./sample { roll_of, tower_of }
+import ./sample { roll_of, tower_of, trips_of }
+import ./tenant { Tenant }
 
 test "a tenant's own trips, with each ride of the slowest" {
   tower = tower_of(12, [(:express, [0, 10]), (:local, [10, 12])], [10])
@@ -19,6 +21,26 @@ test "a tenant's own trips, with each ride of the slowest" {
     The slowest began at 17:00, and took 46s:
       waited 6s on 12, rode B to 10 in 10s
       waited 11s on 10, rode A to G in 14s
+
+    """
+}
+
+test "any of a tenant's floors shows who was turned away, and which kinds of trip were slow" {
+  tower = tower_of(3, [(:local, [0, 1])])
+  lease = Lease { tenant: Tenant { ..Tenant.typical("Voss", :law), floors: 2 }, floor: 1 }
+  stranded = Trip { tenant: 1, purpose: :visiting, to: 2, outcome: :no_way }
+  lunches = trips_of(1, 2, 10s).map(trip => Trip { ..trip, purpose: :lunch })
+  trips = trips_of(1, 3, 1m) + trips_of(1, 1, 5m) + lunches + [stranded]
+  accounts: List<verdict.Account> = [verdict.settle(lease, 0, trips)]
+
+  expect write(Statement { tower, trips, accounts, rent: 0, upkeep: 0 }, each(1, 2)) == """
+    Voss (1-2) expects trips within 1m40s.
+    1 of its people had no way to get upstairs.
+                    Trips  Slow  Avg wait  Door to door
+    coming to work      4   25%        0s         2m00s
+    lunch               2    0%        0s           10s
+    The slowest began at 09:00, and took 5m00s:
+      waited 0s on G, rode A to 1 in 5m00s
 
     """
 }

@@ -1,7 +1,8 @@
 import ./lease { Lease }
 import ./people { Errand, Person }
-import ./sample { roll_of, tower_of }
+import ./sample { roll_of, tower_of, trips_of }
 import ./tenant { Tenant }
+import ./tower { Tower }
 
 fn crowd(floor: Floor, size: Size) -> List<Person> {
   up = Errand { purpose: :arriving, to: floor, not_before: 9h }
@@ -45,3 +46,31 @@ test "a whole statement, for a day that can be worked out by hand" {
 }
 
 expect slow_share(Experience { made: 1000, slow: 101 }) == "11%"
+
+test "the statement shows each unhappy tenant's rent, and names only those who are leaving" {
+  tower = Tower(3)
+  leases = roll_of(tower, [(1, :law), (2, :clinic), (3, :studio)]).leases
+  trips = trips_of(1, 3, 1h)
+    + trips_of(2, 2, 1h)
+    + trips_of(3, 1, 1h)
+    + leases.flat_map(lease => trips_of(lease.floor, 7, 1s))
+  accounts = leases.map(
+    lease => verdict.settle(Lease { ..lease, is_grumbling: lease.floor == 2 }, 1000, trips)
+  )
+  expect write(Statement { tower, trips, accounts, rent: 2300, upkeep: 300 }) == """
+    Floor  Calls  Avg wait  Longest  Tenant  Slow trips  Rent  Mood
+        3      0         -        -  Studio         13%  $900  grumbling
+        2      0         -        -  Clinic         23%  $900  FED UP
+        1      0         -        -  Legal          30%  $500  DISGUSTED
+        G     27        0s       0s
+
+    Leaving in disgust:
+      Clinic (2): "2 of our 9 trips took over 2m00s. We told you last year."
+      Legal (1): "3 of our 10 trips took over 1m40s."
+
+    Rent collected  $2,300
+    Upkeep           -$300
+    Profit          $2,000
+
+    """
+}

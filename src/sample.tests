@@ -1,4 +1,7 @@
-// Towers and tenants for tests.
+// Towers, tenants and trips for tests.
+import ./car { Call }
+import ./day { Trip }
+import ./dispatch { Ride }
 import ./lease { Lease, RentRoll }
 import ./shaft { Floor, Model, Shaft, Stops }
 import ./tenant { Tenant, Trade }
@@ -23,6 +26,12 @@ pub fn roll_of(tower: Tower, tenants: [(Floor, Trade)]) -> RentRoll {
   }
 
   roll
+}
+
+pub fn trips_of(tenant: Floor, count: Size, time: Duration) -> List<Trip> {
+  call = Call { person: 0, from: 0, to: tenant, made_at: 9h }
+  ride = Ride { shaft: 0, call, boarded_at: 9h, arrived_at: 9h + time }
+  List.filled(count, Trip { tenant, purpose: :arriving, to: tenant, outcome: :made([ride]) })
 }
 
 // Generated towers are low, so that their shafts often meet.

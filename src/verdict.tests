@@ -1,13 +1,5 @@
-import ./car { Call }
-import ./dispatch { Ride }
-import ./shaft { Floor }
+import ./sample { trips_of }
 import ./tenant { Tenant }
-
-fn trips_of(tenant: Floor, count: Size, time: Duration) -> List<Trip> {
-  call = Call { person: 0, from: 0, to: tenant, made_at: 9h }
-  ride = Ride { shaft: 0, call, boarded_at: 9h, arrived_at: 9h + time }
-  List.filled(count, Trip { tenant, purpose: :arriving, to: tenant, outcome: :made([ride]) })
-}
 
 fn judge(trips: [Trip], is_grumbling: Bool = false) -> (Verdict, Int) {
   tenant = Tenant { ..Tenant.typical("Voss", :law), patience: 2m }

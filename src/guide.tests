@@ -1,0 +1,16 @@
+test "the rules quote the figures that the claims and the other tests hold the game to" {
+  expect rules().contains(
+    each(
+      "A floor has 20 bays.",
+      "\n4% added for each floor",
+      "transfer lobbies, which take 3 bays.",
+      "local       1     12  3s + 1.5s a floor  $150,000 + $12,000 a floor  $25,000\n",
+      "express     2     24  6s + 0.5s a floor  $400,000 + $24,000 a floor  $60,000\n",
+      "over 10% slow   it grumbles and pays 90%,",
+      "over 25% slow   it pays 50% and leaves",
+      "Floor 5 costs $500,000, and each floor $20,000 more than the last. Upkeep is $60,000 a floor.",
+      "A lobby costs $250,000. Signing costs $60,000 a floor, and evicting $120,000.",
+      "sells for 5 years of the profit",
+    )
+  )
+}
