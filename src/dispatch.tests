@@ -51,6 +51,50 @@ test "an idle car waits at the bottom in the morning, and where it is later" {
   expect answer(tower, [call(0, 6, 14h), call(0, 6, 15h)])[1].wait() == 12s
 }
 
+test "a stop takes time for those who get out and for those who get in" {
+  rides = answer(tower_of(4, [(:local, [0, 2, 4])]), [call(0, 2, 14h), call(2, 4, 14h)])
+  expect rides.map(ride => ride.arrived_at - 14h) == [4s + 6s, 4s + 6s + 5s + 6s]
+}
+
+test "the doors open once for a latecomer, but again after the car has stood idle" {
+  calls = [call(0, 4, 14h), call(0, 4, 14h + 2s), call(4, 0, 15h)]
+  rides = answer(tower_of(4, [(:local, [0, 4])]), calls)
+  expect rides.map(ride => ride.arrived_at) == [14h + 5s + 9s, 14h + 5s + 9s, 15h + 4s + 9s]
+}
+
+test "a car on its way down collects those below it before it goes back up" {
+  calls = [call(2, 0, 14h), call(4, 0, 14h), call(6, 0, 14h), call(6, 0, 14h + 20s)]
+  rides = answer(tower_of(6, [(:local, [0, 2, 4, 6])]), calls)
+  expect rides.map(ride => (ride.call.from, ride.boarded_at - 14h))
+    == [(6, 12s), (4, 22s), (2, 32s), (6, 32s + 4s + 6s + 6s + 12s)]
+}
+
+// Returns the floor that each car sets off for, or stays on, when these calls are made at 17:00.
+fn first_moves(tower: Tower, calls: [Call]) -> List<Floor> {
+  var dispatcher = Dispatcher(tower)
+  for each in calls { dispatcher.add_call(each) }
+  _ = dispatcher.advance(17h)
+  dispatcher.elevators.map(elevator => elevator.car.floor)
+}
+
+test "a second car comes for anyone whom the first has no room for, or isn't going to" {
+  tower = tower_of(6, [(:local, [0, 3, 6]), (:local, [0, 3, 6])])
+  expect first_moves(tower, List.filled(12, call(6, 0, 17h))) == [6, 0]
+  expect first_moves(tower, List.filled(13, call(6, 0, 17h))) == [6, 6]
+  expect first_moves(tower, [call(6, 0, 17h), call(3, 0, 17h)]) == [6, 3]
+}
+
+test "a call isn't left to a car that would be much later" {
+  (top, second_car) = each((7, 6), (8, 8))
+  tower = tower_of(top, [(:local, [0, top - 1, top]), (:local, [top - 1, top])])
+  expect first_moves(tower, [call(top, top - 1, 17h)]) == [top, second_car]
+}
+
+test "nobody waits for a busy car while an idle one is on their floor" {
+  tower = tower_of(6, [(:local, [0, 6]), (:local, [0, 6])])
+  expect answer(tower, [call(0, 6, 9h), call(0, 6, 9h + 2s)]).all(ride => ride.wait() == 0s)
+}
+
 type AnyFloor = Int where 0 <= it <= sample_height
 type Headcount = Int where 1 <= it <= 30
 data Crowd { from: AnyFloor, to: AnyFloor, size: Headcount, seconds_later: u8 }
