@@ -105,6 +105,22 @@ test "letting a floor that no car serves brings a warning, until one does" with 
   })
 }
 
+test "the warning is for a tenant with even one floor cut off, and for no other" with scenarios {
+  with_game(() => {
+    output = transcript(["sign 1 1", "sign 2 3", "serve A G-2,4"])
+    expect output.count("Warning") == 1
+    expect output.contains("The stops are changed.\nWarning: Nakai Mutual (3-4) has a floor that")
+  })
+}
+
+test "trips shows the latest day, and statement the latest year" with scenarios {
+  with_game(() => {
+    output = transcript(["sign 1 4", "next", "serve A G-3", "trial", "trips 4", "statement"])
+    expect output.contains("of its people had no way to get upstairs.")
+    expect (output.count("ANNUAL STATEMENT, YEAR 1"), output.count("SHUT OUT")) == (2, 1)
+  })
+}
+
 test "help and rules" with scenarios {
   with_game(() => {
     expect transcript(["help"]).contains("serve SHAFTS FLOORS  choose where cars stop")

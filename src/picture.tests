@@ -1,4 +1,5 @@
 import ./lease { Lease }
+import ./sample { tower_of }
 import ./tenant { Tenant }
 
 test "stops, skipped floors and stacked shafts" {
@@ -16,6 +17,19 @@ test "stops, skipped floors and stacked shafts" {
         2    ||    ..................   18  vacant, NO WAY HERE
         1  A ||    .................    17  vacant
         G  A B*    street
+
+    """
+}
+
+test "no shaft is hidden behind one that shares a floor with it" {
+  tower = tower_of(4, [(:local, [0, 1]), (:express, [2, 3]), (:local, [3, 4])])
+  expect draw(tower, RentRoll()) == """
+    Floor  Shafts  Rentable bays
+        4     C    ...................  19  vacant, NO WAY HERE
+        3  B* C    .................    17  vacant, NO WAY HERE
+        2  B*      ..................   18  vacant, NO WAY HERE
+        1  A       ...................  19  vacant
+        G  A       street
 
     """
 }
