@@ -81,6 +81,9 @@ const surnames: List<Text> = """
   .map(name => Text(name))
 
 pub fn applicants(edit rng: Rng, count: Size) -> List<Tenant> {
+  // No rate is so low that rounding to the dollar could hide the premium for a floor.
+  claim every tenant in result { tenant.rate >= 100 }
+
   rng.sample(surnames, count).map(surname => applicant(edit rng, surname))
 }
 
@@ -104,4 +107,5 @@ test "applicants have different names, and hours of their own" {
 
   lawyers = found.filter(tenant => tenant.trade == :law)
   expect lawyers.any(tenant => tenant.habits.arrival != lawyers[0].habits.arrival)
+  expect lawyers.any(tenant => tenant.habits.lunch != lawyers[0].habits.lunch)
 }
