@@ -40,18 +40,14 @@ pub fn play(tower: Tower, people: [Person]) -> List<Trip> {
   var day = Day { tower, travelers: people.map(person => Traveler { person }) }
   var dispatcher = Dispatcher(tower), now = 0s
   for index in 0..people.size {
-    invariant day.tower == tower and day.people() == people
-    invariant every i in index..people.size { day.travelers[i].is_at_the_door() }
     invariant every person in people[..index] { gets_in_or_is_recorded(person, tower, day.trips) }
 
     day.start_errand(index, now)
   }
 
-  spec turned_away = day.trips
   while earlier(day.calls.peek()?.made_at, dispatcher.next_event(now)) is some(next) {
     invariant day.tower == tower and day.people() == people
     invariant dispatcher.shafts() == tower.shafts
-    invariant turned_away.is_prefix_of(day.trips)
 
     now = next
     while day.calls.peek()?.made_at == now {

@@ -93,6 +93,7 @@ pub fn Dispatcher.advance(edit self, now: Duration) -> List<Ride> {
 
   var rides = List<Ride>()
   for index in 0..@elevators.size {
+    // Each car's turn only moves calls along, from a queue to a car and from a car to a ride.
     invariant every call: Call {
       @holds(call) + rides.count(ride => ride.call == call) == (old self).holds(call)
     }

@@ -56,7 +56,6 @@ pub fn plan_day(tower: Tower, roll: RentRoll, seed: Int) -> List<Person> {
       bays = tower.free_bays(floor)
       meeting_floors = open_floors.filter(other => other != floor)
       for hired in 0..lease.tenant.staff_in(bays) {
-        invariant before_floor.is_prefix_of(people)
         invariant hired == 0 or has_someone_for(people, lease.floor, floor)
 
         goes_out = rng.below(100) < lease.tenant.habits.percent_out_to_lunch

@@ -40,8 +40,6 @@ pub fn find(tower: Tower, from: Floor, to: Floor) -> List<Floor>? {
 
     prove every rides: Size {
       if rides <= taken { not is_within(tower, from, to, rides) }
-    } by {
-      more_rides_do_no_harm(tower, from, to, rides, taken)
     }
 
     spec taken += 1
@@ -81,12 +79,6 @@ spec fn is_frontier(tower: Tower, from: Floor, ways: [Way], unreached: [Floor]) 
   }
 }
 
-proof fn more_rides_do_no_harm(tower: Tower, from: Floor, to: Floor, few: Int, many: Int) {
-  claim if 0 <= few <= many and is_within(tower, from, to, few) { is_within(tower, from, to, many) }
-
-  if many > 0 { more_rides_do_no_harm(tower, from, to, few, many - 1) }
-}
-
 proof fn stays_unreached(tower: Tower, from: Floor, unreached: [Floor], rides: Int) {
   require not unreached.has(from) and is_frontier(tower, from, [], unreached)
   claim every floor in unreached { not is_within(tower, from, floor, rides) }
@@ -118,7 +110,6 @@ spec fn can_go_on(tower: Tower, from: Floor, way: Way) -> Bool {
 pub fn is_reachable(tower: Tower, floor: Floor) -> Bool {
   claim result == has_way(tower, ground, floor)
 
-  prove is_within(tower, 0, 0, 0)
   floor == ground or find(tower, ground, floor) is not none
 }
 
