@@ -71,12 +71,12 @@ test "everyone with a way to their floor makes each of their own trips, and gets
   shut_out = people.filter(person => not reachable.has(person.errands[0].to))
   expect turned_away == shut_out.map(person => (person.tenant, person.errands[0].to))
   for index, person in people {
-    if reachable.has(person.errands[0].to) { follow(index, person, made[index]) }
+    if reachable.has(person.errands[0].to) { follow(tower, index, person, made[index]) }
   }
 }
 
-// Checks that a person's rides join up into the day that they planned.
-fn follow(index: Size, person: Person, trips: [Trip]) {
+// Checks that a person's rides join up into the day that they planned, by the best routes.
+fn follow(tower: Tower, index: Size, person: Person, trips: [Trip]) {
   expect trips.size == person.errands.size
   var floor = ground, time = 0s
   for i, trip in trips {
@@ -84,6 +84,8 @@ fn follow(index: Size, person: Person, trips: [Trip]) {
     expect (trip.tenant, trip.purpose) == (person.tenant, errand.purpose)
     :made(rides) = trip.outcome else panic("only trips that were made are followed")
     expect rides[0].call.made_at == max(errand.not_before, time + errand.stay)
+    expect trip.to == errand.to
+    expect routes.find(tower, floor, errand.to) == rides.map(ride => ride.call.to)
     for ride in rides {
       expect ride.call.person == index and ride.call.from == floor and ride.call.made_at >= time
       floor = ride.call.to
