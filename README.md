@@ -28,23 +28,46 @@ car a zone (`serve B G,9-16`). To go really high, run an `express G,16` to a `lo
 `local 16-24` there, which takes no space lower down. $150 million is a very good result.
 
 ## What's proved
-- Adding a shaft takes the same space on every floor from its lowest stop to its highest, and none
-  elsewhere. Removing it gives just that back. No floor gives up more space than it has.
-- A car never holds more than its capacity, never stops at a floor that it doesn't serve, and lets
-  people out only at the floor that they asked for.
-- A tenant's verdict and rent come from the day's record of its own people's trips. Each of those
-  counts once, and nobody else's changes anything. If they all went well, it pays in full and stays.
-  If one had no way to its floor, it pays nothing and its verdict is to leave.
-- The formula for a floor's rent gives more for the same space on a higher floor. Adding up a lease's
-  floors is only tested.
-- No floor is let twice. No order makes money or takes cash below zero, and a year changes cash by
-  the tenants' rents less the upkeep.
+Each proof is about a call that returns. None rules out a panic, or shows that a day ends.
+
+- **Space.** Adding a shaft takes the same space on every floor from its lowest stop to its highest,
+  and none elsewhere. Removing it gives just that back. No floor gives up more space than it has, and
+  the tower takes any shaft that fits. How many bays a shaft or a lobby takes is only tested.
+- **Cars.** A car never holds more than its capacity, never stops at a floor that it doesn't serve,
+  and lets people out only at the floor that they asked for. Every ride in the day's record is between
+  two stops of its own shaft. Someone who has called a car stays in a queue or a car until their one
+  ride ends. That the capacities are 12 and 24, and that a car ever comes, are only tested.
+- **Routes.** If there's a way between two floors, one is found. It changes cars only on the ground
+  or at a lobby, and no way has fewer rides. That people then follow it is only tested.
+- **Whose trips.** Every worker and visitor belongs to the tenant who rents the floor that they came
+  for, and each trip that they make is filed under that tenant. A tenant counts each trip in the record
+  that's filed under it once, and no other. That no trip is missing from the record is only tested.
+- **Hours.** A worker plans to arrive, and to go to any lunch, within their own employer's hours.
+- **Verdicts.** With up to 10% of its trips slow, a tenant pays in full and stays. With up to 25% it
+  pays 90%, and leaves if it grumbled last year too. With more it pays half and leaves. If there's no
+  way to one of its floors that has any bays left, it pays nothing and leaves. That nobody who has a
+  way is turned away is only tested.
+- **The year's end.** Those who are leaving are gone next year, and the rest keep their floors. Each
+  walkout costs a star, a year with tenants who are all content earns one, and reputation stays from
+  one star to five.
+- **Rent.** A lease's full rent is for the bays left on each of its floors, with 4% added for each
+  floor up. At any rate that a firm offers, the same space pays more on a higher floor. No floor is
+  let twice.
+- **Cash.** No order makes money or takes cash below zero. A year changes cash by the tenants' rents
+  less the upkeep, which is $60,000 a floor, $25,000 a local and $60,000 an express.
+
+## What's checked as it runs
+At the end of every day, the program stops if anyone was left partway through a trip.
 
 ## What's only tested
-- That the day's record is true: each trip is filed under the right tenant, its rides join up, and
-  everyone who has a way to their floor gets there and gets home. A check at the end of every day
-  also stops the program if anyone was left waiting.
-- That routes take the fewest rides, against a slow model, and how cars answer calls.
-- Tenants' habits, the thresholds for grumbling and leaving, moving tenants out, reputation, prices
-  and the ending.
+Besides what's named above:
+- That everyone who has a way to their floor makes each trip that they planned, by rides that join
+  up, and gets home. This runs on generated towers.
+- Which orders are accepted, what they cost and what they change, and that a route passes the fewest
+  floors for its number of rides. Each is compared with a slow model.
+- How cars answer calls, and how long stops and runs take.
+- Headcounts, who goes out to lunch and where, meetings, visits and going home.
+- That a trial is a different day from the one that's judged, undo, offers and the ending.
 - Reading commands, and all that's printed.
+
+Each trade's usual rate, headcount and hours are tuning, and the tests pin only some of them.
