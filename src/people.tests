@@ -28,6 +28,12 @@ test "lunch is in a canteen that's nearer than the street and can be reached" {
   expect Set.of(errands(people, 7, :lunch).map(errand => errand.to)).keys() == [8, 7]
 }
 
+test "nobody rides past the street to a canteen in another zone" {
+  tower = tower_of(9, [(:local, [0, 8]), (:local, [0, 9])])
+  people = plan_day(tower, roll_of(tower, [(8, :canteen), (9, :studio)]), 1)
+  expect Set.of(errands(people, 9, :lunch).map(errand => errand.to)).keys() == [0, 9]
+}
+
 test "a full canteen sends people on to the next, and then to the street" {
   var canteens: List<Canteen> = [
     Canteen { floor: 5, meals_left: 1 },
