@@ -41,12 +41,8 @@ fn floors_with_a_way(tower: Tower) -> Set<Floor> {
   found
 }
 
-test "everyone with a way to their floor makes each of their own trips, and gets home" (
-  sample: SampleTower,
-  tenants: List<(Upstairs, Trade, FloorCount)>,
-  seed: u8,
-) {
-  tower = sample.build()
+// Signs each tenant that there's still room for.
+fn let_floors(tower: Tower, tenants: [(Upstairs, Trade, FloorCount)]) -> RentRoll {
   var roll = RentRoll()
   for (floor, trade, floors) in tenants {
     lease = Lease { tenant: Tenant { ..Tenant.typical("Voss", trade), floors }, floor }
@@ -55,7 +51,16 @@ test "everyone with a way to their floor makes each of their own trips, and gets
     }
   }
 
-  people = plan_day(tower, roll, seed)
+  roll
+}
+
+test "everyone with a way to their floor makes each of their own trips, and gets home" (
+  sample: SampleTower,
+  tenants: List<(Upstairs, Trade, FloorCount)>,
+  seed: u8,
+) {
+  tower = sample.build()
+  people = plan_day(tower, let_floors(tower, tenants), seed)
   trips = play(tower, people)
   audit_rides(tower, all_rides(trips))
 
@@ -96,4 +101,29 @@ fn follow(tower: Tower, index: Size, person: Person, trips: [Trip]) {
   }
 
   expect floor == ground
+}
+
+fn floors_ridden(rides: Rides) -> Int { rides.sum(ride => (ride.call.to - ride.call.from).abs()) }
+
+test "a ride to a canteen is always shorter than the same person's ride to the street" (
+  sample: SampleTower,
+  canteens: (Upstairs, Upstairs),
+) {
+  tower = sample.build()
+  var tenants: List<(Upstairs, Trade, FloorCount)> = [
+    (canteens.0, :canteen, 1),
+    (canteens.1, :canteen, 1),
+  ]
+  for floor in 1..=sample_height { tenants.push((floor, :studio, 1)) }
+
+  var to_canteen = Map<Size, Int>()
+  for trip in play(tower, plan_day(tower, let_floors(tower, tenants), 1)) {
+    :made(rides) = trip.outcome else continue
+    call = rides[0].call
+    if trip.purpose == :lunch and call.from == trip.tenant and trip.to != ground {
+      to_canteen[call.person] = floors_ridden(rides)
+    } else if trip.purpose == :leaving and to_canteen.get(call.person) is some(floors) {
+      expect floors < floors_ridden(rides)
+    }
+  }
 }
