@@ -35,6 +35,8 @@ rest.
 - A car sweeps up and then down, and leaves a call to another car that's about to answer it. Until
   11:00, an idle car goes back to its lowest stop.
 - A canteen serves 20 meals a day for each bay. A trip to it counts for the diner's employer.
+  People choose the one that's the fewest floors away by the route that they'd ride, and the lower
+  of two that are as near. Staff on the lower floors get the meals first.
 - Staff of a tenant with several floors go to meetings between them.
 - If any of a tenant's people have no way to their floor, it pays nothing for any of its floors.
 - A trip that takes exactly as long as the tenant's patience isn't slow.

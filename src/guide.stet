@@ -32,7 +32,7 @@ pub fn rules() -> Text {
       over {disgust_percent}% slow   it pays {Verdict.disgusted.percent_paid}% and leaves in disgust
       no way up       it pays nothing and leaves
     Each walkout costs a star of reputation, and a year with everyone content earns one. Every star
-    brings an offer. A canteen pays little, but people lunch there if it's nearer than the street.
+    brings an offer. A canteen pays little, but people lunch there if it's a shorter ride than the street.
 
     MONEY. Floor 5 costs {dollars(prices.floor_cost(5))}, and each floor {dollars(prices.floor_cost(6) - prices.floor_cost(5))} more than the last. Upkeep is {dollars(prices.floor_upkeep)} a floor.
     A lobby costs {dollars(prices.lobby_cost)}. Signing costs {dollars(prices.fit_out_per_floor)} a floor, and evicting {dollars(prices.buyout_per_floor)}. Changing stops is free,

@@ -36,7 +36,7 @@ pub fn plan_day(tower: Tower, roll: RentRoll, seed: Int) -> List<Person> {
   // No office goes untried: someone comes to every let floor that has any space.
   claim every lease in roll.leases { is_staffed(result, tower, lease, lease.tenant.floors) }
 
-  var people = List<Person>(), canteens = open_canteens(tower, roll)
+  var people = List<Person>(), meals = canteen_meals(tower, roll)
   leases = roll.leases.sorted_by(each => each.floor)
   for done, lease in leases {
     invariant every earlier in leases[..done] {
@@ -55,12 +55,13 @@ pub fn plan_day(tower: Tower, roll: RentRoll, seed: Int) -> List<Person> {
       prove roll.leases.has(lease) and lease.covers(floor)
       bays = tower.free_bays(floor)
       meeting_floors = open_floors.filter(other => other != floor)
+      canteens = canteens_near(tower, floor, meals.keys())
       for hired in 0..lease.tenant.staff_in(bays) {
         invariant hired == 0 or has_someone_for(people, lease.floor, floor)
 
         goes_out = rng.below(100) < lease.tenant.habits.percent_out_to_lunch
         lunch_floor = if goes_out and open_floors.has(floor) {
-          some(book_lunch(edit canteens, floor))
+          some(book_lunch(edit meals, canteens))
         } else {
           none
         }
@@ -161,23 +162,26 @@ spec fn is_near(time: Duration, around: Around) -> Bool {
   around.time - around.spread <= time <= around.time + around.spread
 }
 
-data Canteen { floor: Floor, meals_left: Int }
-
-fn open_canteens(tower: Tower, roll: RentRoll) -> List<Canteen> {
-  roll.leases
-    .filter(lease => lease.tenant.trade == :canteen and routes.is_reachable(tower, lease.floor))
-    .map(lease => Canteen {
-      floor: lease.floor,
-      meals_left: diners_per_bay * tower.free_bays(lease.floor),
-    })
+// Returns the day's meals, by the floor of the canteen that serves them.
+fn canteen_meals(tower: Tower, roll: RentRoll) -> Map<Floor, Int> {
+  canteens = roll.leases.filter(lease => lease.tenant.trade == :canteen)
+  Map.of(canteens, lease => (lease.floor, diners_per_bay * tower.free_bays(lease.floor)))
 }
 
-// People eat in the nearest canteen that has a meal left, unless the street is as near.
-fn book_lunch(edit canteens: List<Canteen>, desk: Floor) -> Floor {
-  edit nearest = canteens.min_by(
-    each => (each.meals_left == 0, (each.floor - desk).abs(), each.floor)
-  ) else return ground
-  if nearest.meals_left == 0 or (nearest.floor - desk).abs() >= desk { return ground }
-  nearest.meals_left -= 1
-  nearest.floor
+// Returns the canteens that are a shorter ride from this desk than the street is, nearest first.
+fn canteens_near(tower: Tower, desk: Floor, canteens: [Floor]) -> List<Floor> {
+  to_street = routes.floors_between(tower, desk, ground) else return []
+  canteens
+    .filter(floor => floor != desk)
+    .filter_map(floor => (try routes.floors_between(tower, desk, floor), floor))
+    .filter(((distance, _)) => distance < to_street)
+    .sorted()
+    .map(((_, floor)) => floor)
+}
+
+// People eat in the first of these canteens that has a meal left, or else in the street.
+fn book_lunch(edit meals: Map<Floor, Int>, canteens: [Floor]) -> Floor {
+  floor = canteens.first_where(each => meals[each] > 0) else return ground
+  meals[floor] -= 1
+  floor
 }

@@ -34,13 +34,16 @@ test "nobody rides past the street to a canteen in another zone" {
   expect Set.of(errands(people, 9, :lunch).map(errand => errand.to)).keys() == [0, 9]
 }
 
+test "canteens are ranked by the floors ridden to them, through a transfer lobby too" {
+  tower = tower_of(12, [(:express, [0, 7]), (:local, [7, 8, 10, 12]), (:local, [7, 9])], [7])
+  expect canteens_near(tower, 10, [12, 11, 9, 8]) == [8, 12, 9]
+}
+
 test "a full canteen sends people on to the next, and then to the street" {
-  var canteens: List<Canteen> = [
-    Canteen { floor: 5, meals_left: 1 },
-    Canteen { floor: 9, meals_left: 2 },
-  ]
+  var meals: Map<Floor, Int> = Map.of_pairs([(5, 1), (9, 2)])
+  canteens = canteens_near(tower_of(9, [(:local, every_floor(9))]), 8, meals.keys())
   var booked = List<Floor>()
-  for _ in 0..4 { booked.push(book_lunch(edit canteens, 8)) }
+  for _ in 0..4 { booked.push(book_lunch(edit meals, canteens)) }
   expect booked == [9, 9, 5, 0]
 }
 

@@ -113,6 +113,17 @@ pub fn is_reachable(tower: Tower, floor: Floor) -> Bool {
   floor == ground or find(tower, ground, floor) is not none
 }
 
+// Returns how many floors a person rides to get there, or none if there's no way.
+pub fn floors_between(tower: Tower, from: Floor, to: Floor) -> Int? {
+  var at = from, floors = 0
+  for exit in try find(tower, from, to) {
+    floors += (exit - at).abs()
+    at = exit
+  }
+
+  floors
+}
+
 type Way { end: Floor, exits: List<Floor>, distance: Int }
 
 fn shortest_extension(tower: Tower, ways: [Way], floor: Floor) -> Way? {
