@@ -127,6 +127,14 @@ test "the tower is sold after the last year, for what its remaining tenants brin
   expect game.ending() == :sold(5 * (19 * 9_360 + 19 * 9_720 - 265_000))
 }
 
+test "a tenant who is holding back rent adds only what it pays to the sale" {
+  var game = new_game(1)
+  tenant = Tenant { ..Tenant.typical("Voss", :calls), rate: 20_000, patience: 29s }
+  game.roll.sign(Lease { tenant, floor: 4 }, game.tower)
+  expect game.close_year().accounts.map(account => account.verdict) == [:grumbling]
+  expect game.ending() == :sold(5 * (19 * 23_200 * 9 / 10 - 265_000))
+}
+
 test "a year that ends in debt ends the game" {
   var game = new_game().after(:build(4))
   _ = game.close_year()
