@@ -135,6 +135,21 @@ test "a tenant who is holding back rent adds only what it pays to the sale" {
   expect game.ending() == :sold(5 * (19 * 23_200 * 9 / 10 - 265_000))
 }
 
+test "the price follows from the last statement, whatever the tenants' moods" (seed: u32) {
+  var game = Game(seed, 2), rng = random.new(seed)
+  for floor in 1..=4 {
+    tenant = Tenant { ..Tenant.typical("Voss", :law), patience: 1s * rng.between(20, 50) }
+    game.roll.sign(Lease { tenant, floor }, game.tower)
+
+    // The first two have a year in which to get fed up.
+    if floor == 2 { _ = game.close_year() }
+  }
+
+  last = game.close_year()
+  rent = last.accounts.filter(account => not account.verdict.leaves).sum(account => account.rent)
+  expect game.ending() == :sold(5 * max(rent - last.upkeep, 0))
+}
+
 test "a year that ends in debt ends the game" {
   var game = new_game().after(:build(4))
   _ = game.close_year()
