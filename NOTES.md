@@ -43,4 +43,6 @@ rest.
 - The statement counts a wait on the floor where it was spent, so the morning queue is under G.
   "Slow trips" is the tenant's own share, wherever its people waited, rounded up.
 - A trial plays a different day from the one that's judged, and changes nothing.
+- The sale counts each tenant who is staying at the rent in the last statement, so 90% for one who
+  is grumbling. A tower that makes a loss sells for nothing.
 - A game isn't saved. The end of the input ends it.

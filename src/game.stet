@@ -6,7 +6,7 @@ import ./shaft { Floor, Model, Shaft, Stops }
 import ./statement { Statement }
 import ./tenant { Tenant }
 import ./tower { Tower }
-import ./verdict { Account }
+import ./verdict { Account, Verdict }
 
 pub type Order =
   | build(floors: Size)
@@ -271,6 +271,11 @@ pub fn Game.ending(self) -> Ending? {
   if @cash < 0 { return :bankrupt }
   if @year <= @last_year { return none }
 
-  profit = @roll.full_rent(@tower) - prices.upkeep(@tower)
+  rent = @roll.leases.sum(lease => {
+    mood: Verdict = if lease.is_grumbling { :grumbling } else { :content }
+    mood.rent(lease.full_rent(@tower))
+  })
+
+  profit = rent - prices.upkeep(@tower)
   :sold(prices.years_of_profit * max(profit, 0))
 }

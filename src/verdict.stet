@@ -48,6 +48,8 @@ pub table Verdict | percent_paid: Size | leaves: Bool {
   shut_out        | 0                  | true
 }
 
+pub fn Verdict.rent(self, full_rent: Size) -> Size { full_rent * @percent_paid / 100 }
+
 pub fn Experience.verdict(self, was_grumbling: Bool) -> Verdict {
   if @turned_away > 0 { return :shut_out }
   if @slow * 100 > @made * disgust_percent { return :disgusted }
@@ -78,7 +80,7 @@ pub fn settle(lease: Lease, full_rent: Size, trips: [Trip]) -> Account {
 
   experience = experience_of(lease, trips)
   verdict = experience.verdict(lease.is_grumbling)
-  Account { lease, experience, verdict, rent: full_rent * verdict.percent_paid / 100 }
+  Account { lease, experience, verdict, rent: verdict.rent(full_rent) }
 }
 
 // What the `rules` command promises. The figures are written out again, so that a slip in the
