@@ -92,6 +92,14 @@ test "trials and orders that were undone make no difference to the year" with sc
   })
 }
 
+test "giving a car the stops that it already has makes no difference to the year" with scenarios {
+  with_game(() => {
+    orders = ["build 2", "serve A G-6", "sign 2 1", "sign 5 4", "express G,3-6"]
+    expect after_heading(transcript(orders + ["serve A G-6", "next"]))
+      == after_heading(transcript(orders + ["next"]))
+  })
+}
+
 test "a year that has ended can't be undone" with scenarios {
   with_game(() => {
     expect transcript(["build", "next", "undo"]).contains("There's nothing to undo this year.")

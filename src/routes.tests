@@ -1,4 +1,5 @@
 import ./sample { SampleTower, sample_height, tower_of }
+import ./shaft { Model, Stops }
 
 test "people change cars only at the ground and at transfer lobbies" {
   var tower = tower_of(9, [(:express, [0, 5]), (:local, [5, 9]), (:local, [0, 2])])
@@ -12,6 +13,11 @@ test "people change cars only at the ground and at transfer lobbies" {
 test "of two lobbies, people use the one that isn't a detour" {
   tower = tower_of(9, [(:express, [0, 4, 9]), (:local, [4, 5, 9])], [9, 4])
   expect find(tower, 0, 5) == [4, 5]
+}
+
+test "of two lobbies that are as good, people use the same one whichever was built first" {
+  shafts: List<(Model, Stops)> = [(:express, [0, 4]), (:local, [0, 5]), (:local, [4, 5, 9])]
+  expect find(tower_of(9, shafts, each([4, 5], [5, 4])), 0, 9) == [4, 9]
 }
 
 // Tries every way of exactly this many rides.
