@@ -28,6 +28,9 @@ pub type Tower {
   claim every shaft in @shafts { shaft.top() <= @height }
   // A number names one shaft, so an order or a ride can't be put down to the wrong one.
   claim every number: Size { @shafts.count(shaft => shaft.number == number) <= 1 }
+  // Towers that look the same are the same, however they were built, so they play the same day.
+  claim every i in 1..@shafts.size { @shafts[i - 1].number < @shafts[i].number }
+  claim every i in 1..@lobbies.size { @lobbies[i - 1] < @lobbies[i] }
 
 fn used_bays(shafts: [Shaft], lobbies: [Floor], floor: Floor) -> Int {
   shafts.sum(shaft => shaft.bays_on(floor)) + if lobbies.has(floor) { lobby_bays } else { 0 }
