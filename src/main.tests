@@ -20,6 +20,12 @@ test "building shows in the cash and the picture" with scenarios {
   })
 }
 
+test "a new shaft takes the first free letter, and is announced by it" with scenarios {
+  with_game(() => {
+    expect transcript(["local G-2", "remove A", "local G-3"]).contains("Shaft A is built.")
+  })
+}
+
 test "a refused order is explained, and changes nothing" with scenarios {
   with_game(() => {
     output = transcript(["tower", "remove A,Q", "build 50", "local G-5", "tower"])

@@ -130,7 +130,8 @@ fn what_was_done(order: Order, before: Game, after: Game) -> Text {
   match order {
     :build(_) => "The tower now has {after.tower.height} floors."
     :add_shaft(_, _) => {
-      added = after.tower.shafts.last() else panic("a shaft was just added")
+      added = after.tower.shafts.first_where(shaft => not before.tower.shafts.has(shaft))
+        else panic("a shaft was just added")
       "Shaft {added.name()} is built."
     }
     :serve(_, _) => "The stops are changed."

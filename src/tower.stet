@@ -66,7 +66,8 @@ pub fn Tower.add_shaft(edit self, take shaft: Shaft) {
     if @free_bays(floor) < shaft.model.bays { fail Misfit.no_room(floor) }
   }
 
-  @shafts.push(shaft)
+  place = @shafts.find_where(other => other.number > shaft.number) else @shafts.size
+  @shafts.insert(place, shaft)
 }
 
 pub fn Tower.remove_shaft(edit self, index: Size) -> Shaft {
@@ -102,10 +103,12 @@ pub fn Tower.add_lobby(edit self, floor: Floor) {
   if floor > @height { fail Misfit.no_such_floor(floor) }
   if floor == ground or @lobbies.has(floor) { fail Misfit.already_a_lobby }
   if @free_bays(floor) < lobby_bays { fail Misfit.no_room(floor) }
-  @lobbies.push(floor)
+
+  place = @lobbies.find_where(other => other > floor) else @lobbies.size
+  @lobbies.insert(place, floor)
 }
 
 pub fn Tower.remove_lobby(edit self, floor: Floor) {
-  if not @lobbies.has(floor) { fail Misfit.no_transfer_lobby }
-  @lobbies.retain(lobby => lobby != floor)
+  index = @lobbies.find(floor) else fail Misfit.no_transfer_lobby
+  _ = @lobbies.remove(index)
 }
