@@ -1,5 +1,6 @@
 import ./audit { audit_rides }
 import ./sample { SampleTower, sample_height, tower_of }
+import ./shaft { Model, Stops }
 
 // Makes the calls, which are in order of time, and runs the cars until they're all idle.
 fn answer(tower: Tower, calls: [Call]) -> List<Ride> {
@@ -93,6 +94,30 @@ test "a call isn't left to a car that would be much later" {
 test "nobody waits for a busy car while an idle one is on their floor" {
   tower = tower_of(6, [(:local, [0, 6]), (:local, [0, 6])])
   expect answer(tower, [call(0, 6, 9h), call(0, 6, 9h + 2s)]).all(ride => ride.wait() == 0s)
+}
+
+const tall_pair: List<(Model, Stops)> = [(:local, [0, 1, 20]), (:local, [0, 1, 20])]
+
+test "a car isn't called away to a floor where another is standing" {
+  calls = [call(0, 20, 14h), call(0, 1, 15h), call(20, 0, 15h + 1s)]
+  expect answer(tower_of(20, tall_pair), calls).map(ride => ride.wait()) == [0s, 0s, 0s]
+}
+
+test "a car isn't called away to a floor at the moment that another gets there" {
+  calls = [call(0, 1, 14h), call(20, 0, 14h + 1s), call(1, 0, 14h + 35s)]
+  rides = answer(tower_of(20, tall_pair), calls)
+  expect rides.first_where(ride => ride.call.from == 1)?.wait() == 0s
+}
+
+test "a call at the end of a shaft is left to a car that's about to bring someone there" {
+  calls = [
+    call(0, 20, 14h),
+    call(0, 20, 14h + 10s),
+    call(20, 0, 15h),
+    call(0, 1, 15h + 30s),
+    call(20, 0, 15h + 31s),
+  ]
+  expect answer(tower_of(20, tall_pair), calls).map(ride => ride.wait()) == [0s, 0s, 0s, 7s, 0s]
 }
 
 type AnyFloor = Int where 0 <= it <= sample_height
