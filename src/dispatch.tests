@@ -1,9 +1,15 @@
+import random
 import ./audit { audit_rides }
 import ./sample { SampleTower, sample_height, tower_of }
 import ./shaft { Model, Stops }
 
 // Makes the calls, which are in order of time, and runs the cars until they're all idle.
 fn answer(tower: Tower, calls: [Call]) -> List<Ride> {
+  answer_watching(tower, calls, (_, _) => {})
+}
+
+// Shows `watch` the dispatcher before and after each moment.
+fn answer_watching(tower: Tower, calls: [Call], watch: fn(Dispatcher, Dispatcher)) -> List<Ride> {
   var dispatcher = Dispatcher(tower), rides = List<Ride>(), made = 0, now = 0s
   loop {
     times = [calls.get(made)?.made_at, dispatcher.next_event(now)].filter_map(time => time)
@@ -13,7 +19,9 @@ fn answer(tower: Tower, calls: [Call]) -> List<Ride> {
       made += 1
     }
 
+    before = copy dispatcher
     rides += dispatcher.advance(now)
+    watch(before, dispatcher)
   }
 }
 
@@ -143,4 +151,40 @@ test "crowds that call at once are all carried, within the rules" (
   rides = answer(tower, calls)
   expect rides.map(ride => ride.call).sorted_by(each => each.person) == calls
   audit_rides(tower, rides)
+}
+
+test "no car sets off empty for one person whom another is picking up" (
+  sample: SampleTower,
+  seed: u8,
+) {
+  tower = sample.build()
+  var calls = List<Call>(), now = 14h, rng = random.new(seed)
+  for _ in 0..60 {
+    shaft = rng.choice(tower.shafts) else return
+    floors = rng.sample(shaft.stops, 2)
+    now += 1s * rng.below(30)
+    calls.push(call(floors[0], floors[1], now))
+  }
+
+  _ = answer_watching(tower, calls, (before, after) => expect_no_wasted_run(before, after))
+}
+
+fn expect_no_wasted_run(before: Dispatcher, after: Dispatcher) {
+  waiting = before.landings.flat_map(queue => queue)
+  [caller] = waiting else return
+  for index, sent in after.elevators {
+    if sent.car.floor == before.elevators[index].car.floor or not sent.car.riders.is_empty() {
+      continue
+    }
+
+    expect after.landings[sent.car.floor] == [caller]
+    for other in before.elevators {
+      shaft = other.car.shaft
+      turns_there =
+        other.car.floor == caller.from and [shaft.bottom(), shaft.top()].has(caller.from)
+      if turns_there and shaft.stops.has(caller.to) and other.car.room() > 0 {
+        expect sent.busy_until < other.busy_until
+      }
+    }
+  }
 }
