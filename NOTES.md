@@ -32,7 +32,9 @@ rest.
 - People take the route with the fewest rides, and then the fewest floors, whatever the queues. They
   board the first car that has room and stops where they need it. Nobody gives up waiting, so a
   jammed day can run past midnight.
-- A tie between cars goes by their letters, and one between routes to the lower lobby.
+- Of two routes that are as good, everyone takes the one by the lower lobby.
+- Cars pick people up where they stand before any other sets off. The rest choose in order of their
+  letters, and a second comes for the same person only if it would be over 10 seconds sooner.
 - A car sweeps up and then down, and leaves a call to another car that's about to answer it. Until
   11:00, an idle car goes back to its lowest stop.
 - A canteen serves 20 meals a day for each bay. A trip to it counts for the diner's employer.

@@ -92,14 +92,15 @@ pub fn Dispatcher.advance(edit self, now: Duration) -> List<Ride> {
   }
 
   var rides = List<Ride>()
-  for index in 0..@elevators.size {
+  var free = @free_cars(now)
+  while not free.is_empty() {
     // Each car's turn only moves calls along, from a queue to a car and from a car to a ride.
     invariant every call: Call {
       @holds(call) + rides.count(ride => ride.call == call) == (old self).holds(call)
     }
 
-    if @elevators[index].busy_until > now { continue }
-
+    // Those with someone to pick up go first, so that no other car sets off for the same person.
+    index = free.remove(free.find_where(each => @has_pickup_here(@elevators[each], now)) else 0)
     number = @elevators[index].car.shaft.number
     leaving = @operate(index, now)
     spec before = rides
@@ -120,6 +121,20 @@ pub fn Dispatcher.advance(edit self, now: Duration) -> List<Ride> {
   }
 
   rides
+}
+
+fn Dispatcher.free_cars(self, now: Duration) -> List<Size> {
+  var free = List<Size>()
+  for index, elevator in @elevators {
+    if elevator.busy_until <= now { free.push(index) }
+  }
+
+  free
+}
+
+fn Dispatcher.has_pickup_here(self, elevator: Elevator, now: Duration) -> Bool {
+  floor = elevator.car.floor
+  not @landings[floor].is_empty() and @next_stop(elevator, now)?.floor == floor
 }
 
 // Returns the people who got out.
@@ -200,15 +215,16 @@ fn Dispatcher.next_stop(self, elevator: Elevator, now: Duration) -> Stop? {
   stops = elevator.car.shaft.stops
   here = stops.find(elevator.car.floor) else panic("a car is always at one of its stops")
 
-  // A round trip visits each stop going up, and then each going down.
-  round_trip = 2 * stops.size
-  start = if elevator.heading == :up { here } else { round_trip - 1 - here }
+  // A round trip leaves each stop but the top going up, and then each but the bottom going down.
+  top = stops.size - 1
+  round_trip = 2 * top
+  start = if elevator.heading == :up { here } else { round_trip - here }
   for step in 0..round_trip {
     place = (start + step) % round_trip
-    stop = if place < stops.size {
+    stop = if place < top {
       Stop { floor: stops[place], heading: :up }
     } else {
-      Stop { floor: stops[round_trip - 1 - place], heading: :down }
+      Stop { floor: stops[round_trip - place], heading: :down }
     }
 
     if elevator.car.riders.any(rider => rider.call.to == stop.floor) { return stop }
