@@ -8,6 +8,10 @@ test "an order can name several shafts" {
   expect parse("remove a c", 9) == :order(:remove(["A", "C"]))
 }
 
+test "a shaft that follows a comma and a space isn't taken for a floor" {
+  expect parse("serve F, G G,8-9", 9) == :order(:serve(["F", "G"], [0, 8, 9]))
+}
+
 test "mistakes" {
   expect parse(each("", "dig"), 9) fails Mistake.unknown_verb
   expect parse(each("build 0", "build -1", "build 1 2"), 9) fails Mistake.usage(:build)
