@@ -27,6 +27,7 @@ rest.
   and pays nothing.
 - The ground floor can't be let, but shafts have only its 20 bays there too.
 - Removing a shaft or a lobby, or shortening a shaft, is free and refunds nothing.
+- `serve` needs commas between its shafts, since G can be a shaft or a floor.
 - An order that's refused changes nothing, even if it names several shafts.
 - Offers lapse at the end of the year. Leases don't: a tenant stays until it leaves or is evicted.
 - People take the route with the fewest rides, and then the fewest floors, whatever the queues. They

@@ -67,8 +67,7 @@ pub fn parse(line: Str, height: Floor) -> Command {
     (:build, [count]) => :order(:build(parse_count(count) else fail Mistake.usage(verb)))
     (:local, [_, ..]) => :order(:add_shaft(:local, parse_stops(words[1..], height)))
     (:express, [_, ..]) => :order(:add_shaft(:express, parse_stops(words[1..], height)))
-    (:serve, [names, _, ..]) =>
-      :order(:serve(shaft_names([names]), parse_stops(words[2..], height)))
+    (:serve, [_, _, ..]) => :order(parse_serve(words[1..], height))
     (:remove, [_, ..]) => :order(:remove(shaft_names(words[1..])))
     (:lobby, [floor]) => :order(:add_lobby(parse_floor(floor, height)))
     (:unlobby, [floor]) => :order(:remove_lobby(parse_floor(floor, height)))
@@ -90,6 +89,16 @@ pub fn parse(line: Str, height: Floor) -> Command {
     (:quit, []) => :quit
     else => fail Mistake.usage(verb)
   }
+}
+
+// The shafts end at the first space with no comma beside it, or else before the last word.
+fn parse_serve(words: [Str], height: Floor) -> Order {
+  var end = 1
+  while end < words.size - 1 and (words[end - 1].ends_with(",") or words[end].starts_with(",")) {
+    end += 1
+  }
+
+  :serve(shaft_names(words[..end]), parse_stops(words[end..], height))
 }
 
 fn parse_number(word: Str) -> Size? { Size.of(try word.parse_digits(10)) }

@@ -123,7 +123,7 @@ test "the warning is for a tenant with even one floor cut off, and for no other"
   with_game(() => {
     output = transcript(["sign 1 1", "sign 2 3", "serve A G-2,4"])
     expect output.count("Warning") == 1
-    expect output.contains("The stops are changed.\nWarning: Nakai Mutual (3-4) has a floor that")
+    expect output.contains("A now stops at G-2,4.\nWarning: Nakai Mutual (3-4) has a floor that")
   })
 }
 

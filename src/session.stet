@@ -134,7 +134,10 @@ fn what_was_done(order: Order, before: Game, after: Game) -> Text {
         else panic("a shaft was just added")
       "Shaft {added.name()} is built."
     }
-    :serve(_, _) => "The stops are changed."
+    :serve(names, _) => after.tower.shafts
+      .filter(shaft => names.has(shaft.name()))
+      .map(shaft => "{shaft.name()} now stops at {shaft.stop_list()}.")
+      .join(" ")
     :remove(names) => "Removed {names.join(", ")}."
     :add_lobby(floor) => "People can now change cars on floor {floor}."
     :remove_lobby(floor) => "Floor {floor} is all offices again."
