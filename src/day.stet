@@ -131,6 +131,8 @@ fn Day.start_errand(edit self, index: Size, now: Duration) {
   route =
     @known_routes.get_or_insert_by((from, errand.to), () => routes.find(@tower, from, errand.to))
   exits = route else {
+    if traveler.errands_done > 0 { panic("someone who got in plans only trips that have a way") }
+
     // Someone who can't get to their floor goes home, and makes none of their other trips.
     @trips.push(traveler.trip(:no_way))
     return

@@ -1,7 +1,9 @@
+import random
 import ./audit { audit_rides }
 import ./lease { Lease, RentRoll }
 import ./people { Errand, plan_day }
-import ./sample { SampleTower, Upstairs, sample_height, tower_of }
+import ./sample { SampleTower, Upstairs, every_floor, sample_height, tower_of }
+import ./shaft { Model, Shaft, Stops }
 import ./tenant { FloorCount, Tenant, Trade }
 
 fn commuter(floor: Floor, stay: Duration) -> Person {
@@ -60,7 +62,30 @@ test "everyone with a way to their floor makes each of their own trips, and gets
   seed: u8,
 ) {
   tower = sample.build()
-  people = plan_day(tower, let_floors(tower, tenants), seed)
+  check_day(tower, plan_day(tower, let_floors(tower, tenants), seed))
+}
+
+test "so does everyone in a full, tall tower with many cars and lobbies" (seed: u32) {
+  var rng = random.new(seed), tower = Tower(24), roll = RentRoll()
+  changes = [ground] + rng.sample(every_floor(24)[1..], 4)
+  for floor in changes[1..] { tower.add_lobby(floor) }
+
+  for number in 0..rng.between(4, 17) {
+    floors = rng.sample(changes, 2) + rng.sample(every_floor(24), rng.below(8))
+    stops = Stops(Set.of(floors).keys().sorted())
+    model: Model = if rng.below(4) == 0 { :express } else { :local }
+    tower.add_shaft(Shaft { number, model, stops }) catch :no_room(_) {}
+  }
+
+  for floor in 1..=24 {
+    trade = Trade.all[rng.below(Trade.all.size)]
+    roll.sign(Lease { tenant: Tenant.typical("Voss", trade), floor }, tower)
+  }
+
+  check_day(tower, plan_day(tower, roll, seed))
+}
+
+fn check_day(tower: Tower, people: [Person]) {
   trips = play(tower, people)
   audit_rides(tower, all_rides(trips))
 
