@@ -3,7 +3,7 @@ import random { Rng }
 import ./lease { Lease, RentRoll }
 import ./routes
 import ./shaft { Floor, ground }
-import ./tenant { Around }
+import ./tenant { Around, Habits }
 import ./tower { Tower }
 
 pub table Purpose | title: Str {
@@ -30,7 +30,8 @@ const visit_length = Around { time: 40m, spread: 20m }
 pub const diners_per_bay = 20
 
 pub fn plan_day(tower: Tower, roll: RentRoll, seed: Int) -> List<Person> {
-  // Everyone is filed under the tenant who rents the floor that they came for, and plans to leave.
+  // Everyone is filed under the tenant who rents the floor that they came for, keeps that tenant's
+  // hours, and plans to leave.
   claim every person in result { is_filed_rightly(person, roll) and ends_at_home(person) }
 
   // No office goes untried: someone comes to every let floor that has any space.
@@ -88,7 +89,9 @@ pub spec fn comes_for(person: Person, floor: Int) -> Bool {
 spec fn is_filed_rightly(person: Person, roll: RentRoll) -> Bool {
   person.errands.size > 0
     and roll.leases.any(
-      lease => person.tenant == lease.floor and lease.covers(person.errands[0].to)
+      lease => person.tenant == lease.floor
+        and lease.covers(person.errands[0].to)
+        and keeps_hours(person, lease.tenant.habits)
     )
 }
 
@@ -105,6 +108,17 @@ pub spec fn has_someone_for(people: [Person], tenant: Int, floor: Int) -> Bool {
   people.any(person => person.tenant == tenant and comes_for(person, floor))
 }
 
+// The trip back from lunch has no hour of its own.
+spec fn keeps_hours(person: Person, habits: Habits) -> Bool {
+  every errand in person.errands {
+    match errand.purpose {
+      :arriving => is_near(errand.not_before, habits.arrival)
+      :lunch => comes_for(person, errand.to) or is_near(errand.not_before, habits.lunch)
+      else => true
+    }
+  }
+}
+
 spec fn ends_at_home(person: Person) -> Bool {
   person.errands.size > 0 and person.errands[person.errands.size - 1].to == ground
 }
@@ -119,6 +133,7 @@ fn worker(
   claim result.tenant == lease.floor and comes_for(result, desk) and ends_at_home(result)
 
   // Staff arrive and go to lunch at their own employer's hours.
+  claim keeps_hours(result, lease.tenant.habits)
   claim is_near(result.errands[0].not_before, lease.tenant.habits.arrival)
   claim if lunch_floor is some(to) {
     result.errands[1].to == to and is_near(result.errands[1].not_before, lease.tenant.habits.lunch)
@@ -144,6 +159,7 @@ fn worker(
 
 fn visitor(edit rng: Rng, lease: Lease, floor: Floor) -> Person {
   claim result.tenant == lease.floor and comes_for(result, floor) and ends_at_home(result)
+  claim keeps_hours(result, lease.tenant.habits)
 
   up = Errand { purpose: :visiting, to: floor, not_before: draw(edit rng, visiting_hours) }
   down = Errand { purpose: :visiting, to: ground, stay: draw(edit rng, visit_length) }
