@@ -7,6 +7,10 @@
   nothing. A shaft that starts at the ground does take space on every floor beneath its top.
 - **How does a game end?** The spec doesn't say. Here the tower is sold after 20 years, or the
   number that the player asks for, and is lost sooner if a year ends in debt.
+- **What becomes of a tenant when shafts take all of its space?** The spec doesn't say. Here it has
+  nobody, so it makes no trips and pays nothing, but it stays, is shown as content and can earn a
+  star, even if no car goes there. Such a floor can be let, too. The alternatives are that the
+  tenant walks out, or that an order which takes a let floor's last bay is refused.
 
 ## Rules that must always hold
 1. A shaft takes the same space on every floor it passes through, whether it stops there or not,
@@ -23,8 +27,8 @@
 The game's `rules` command gives the prices, the thresholds and how reputation works. These are the
 rest.
 - A shaft has one car. Space is never kept for a tenant: a new shaft or lobby takes it from let
-  floors too, and the tenant's rent and headcount shrink with it. With no bays left, it has nobody
-  and pays nothing.
+  floors too, and the tenant's rent and headcount shrink with it. The rent that an order is said to
+  take or free is the full rent, even if the tenant is grumbling.
 - The ground floor can't be let, but shafts have only its 20 bays there too.
 - Removing a shaft or a lobby, or shortening a shaft, is free and refunds nothing.
 - `serve` needs commas between its shafts, since G can be a shaft or a floor.
@@ -43,7 +47,8 @@ rest.
   of two that are as near. Staff on the lower floors get the meals first.
 - Staff of a tenant with several floors go to meetings between them.
 - If any of a tenant's people have no way to their floor, it pays nothing for any of its floors.
-- A trip that takes exactly as long as the tenant's patience isn't slow.
+- A trip that takes exactly as long as the tenant's patience isn't slow. Times are shown rounded
+  down, so one that's half a second over looks the same.
 - The statement counts a wait on the floor where it was spent, so the morning queue is under G.
   "Slow trips" is the tenant's own share, wherever its people waited, rounded up.
 - A trial plays a different day from the one that's judged, and changes nothing.

@@ -41,7 +41,8 @@ Each proof is about a call that returns. None rules out a panic, or shows that a
   or at a lobby, and no way has fewer rides. That people then follow it is only tested.
 - **Whose trips.** Every worker and visitor belongs to the tenant who rents the floor that they came
   for, and each trip that they make is filed under that tenant. A tenant counts each trip in the record
-  that's filed under it once, and no other. That no trip is missing from the record is only tested.
+  that's filed under it once, and no other. That each trip is in the record just once, and that its
+  times are right, is only tested.
 - **Hours.** A worker plans to arrive, and to go to any lunch, within their own employer's hours.
 - **Verdicts.** With up to 10% of its trips slow, a tenant pays in full and stays. With up to 25% it
   pays 90%, and leaves if it grumbled last year too. With more it pays half and leaves. If there's no
@@ -62,12 +63,13 @@ At the end of every day, the program stops if anyone was left partway through a 
 ## What's only tested
 Besides what's named above:
 - That everyone who has a way to their floor makes each trip that they planned, by rides that join
-  up, and gets home. This runs on generated towers.
+  up, and gets home. This runs on generated towers of up to 24 floors.
 - Which orders are accepted, what they cost and what they change, and that a route passes the fewest
   floors for its number of rides. Each is compared with a slow model.
-- How cars answer calls, and how long stops and runs take.
+- How cars answer calls, that they leave them to each other, and how long stops and runs take.
 - Headcounts, who goes out to lunch and where, meetings, visits and going home.
-- That a trial is a different day from the one that's judged, undo, offers and the ending.
+- That a trial is a different day from the one that's judged, undo, offers, the ending and the price
+  of the sale.
 - Reading commands, and all that's printed.
 
 Each trade's usual rate, headcount and hours are tuning, and the tests pin only some of them.
