@@ -37,7 +37,7 @@ rest.
 - People take the route with the fewest rides, and then the fewest floors, whatever the queues. They
   board the first car that has room and stops where they need it. Nobody gives up waiting, so a
   jammed day can run past midnight.
-- Of two routes that are as good, everyone takes the one by the lower lobby.
+- Of two routes that are as good, everyone takes the one whose last change is lower.
 - Cars pick people up where they stand before any other sets off. The rest choose in order of their
   letters, and a second comes for the same person only if it would be over 10 seconds sooner.
 - A car sweeps up and then down, and leaves a call to another car that's about to answer it. Until

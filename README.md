@@ -58,7 +58,8 @@ Each proof is about a call that returns. None rules out a panic, or shows that a
   less the upkeep, which is $60,000 a floor, $25,000 a local and $60,000 an express.
 
 ## What's checked as it runs
-At the end of every day, the program stops if anyone was left partway through a trip.
+At the end of every day, the program stops if anyone was left partway through a trip. It also
+stops if someone who got in has planned a trip with no way to make it.
 
 ## What's only tested
 Besides what's named above:
