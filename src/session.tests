@@ -73,3 +73,101 @@ test "any text gets an answer" (verb: Verb, rest: Text) {
   var session = Session(1, 20)
   expect not session.respond(each(rest, "{verb.name} {rest}")).is_empty()
 }
+
+// Gives orders that all have to be accepted.
+fn Session.give_all(edit self, lines: [Str]) {
+  for line in lines {
+    orders_before = @earlier.size
+    _ = @respond(line)
+    expect @earlier.size == orders_before + 1
+  }
+}
+
+// Returns the reply to an order, which has to change nothing and leave nothing to undo.
+fn Session.refusal_of(edit self, line: Str) -> Text {
+  before = self
+  reply = @respond(line)
+  expect self == before
+  reply
+}
+
+fn Session.bays(self, floor: Size) -> Int { @game.tower.free_bays(floor) }
+
+// Returns a game with shafts A to J, Crane Clinic on floor 1 and Mensah Software on 2 to 4.
+fn cramped() -> Session {
+  var session = Session(1, 20)
+  session.give_all(["sign 1 1", "sign 5 2", "local G-4"])
+  for _ in 0..5 { _ = session.respond("next") }
+  for _ in 0..8 { session.give_all(["express 1-2"]) }
+  expect (session.game.year, session.game.cash) == (6, 1_652_800)
+  expect (session.bays(1), session.bays(2)) == (2, 2)
+  session
+}
+
+const evict_crane =
+  "That would leave no bays on floor 1. Crane Clinic would have to be evicted first."
+
+const evict_mensah =
+  "That would leave no bays on floor 2. Mensah Software would have to be evicted first."
+
+test "a new shaft can't take a tenant's last bays, and undo passes over the refusal" {
+  var session = cramped()
+  expect session.refusal_of("express 1-2") == evict_crane
+  expect session.respond("undo") == "Undone."
+  expect session.game.tower.shafts.map(shaft => shaft.name()).join("") == "ABCDEFGHI"
+  expect session.game.cash == 2_100_800
+}
+
+test "one bay is enough, and a shaft that doesn't fit at all is told so" {
+  var session = cramped()
+  session.give_all(["local 1-2"])
+  expect (session.game.cash, session.bays(1), session.bays(2)) == (1_478_800, 1, 1)
+  expect session.refusal_of("local 1-2") == evict_crane
+  expect session.refusal_of("express 1-2") == "There's no room for that on floor 1."
+}
+
+test "longer shafts can't take the last bays on one of a tenant's floors" {
+  var session = cramped()
+  session.give_all(["local 3-4", "local 3-4"])
+  expect session.refusal_of("serve K,L 2-4") == evict_mensah
+  session.give_all(["serve K 2-4"])
+  expect (session.game.cash, session.bays(2)) == (1_292_800, 1)
+}
+
+test "a lobby can't take a tenant's last bays" {
+  var session = cramped()
+  session.give_all(["remove J", "local 1-2"])
+  expect session.bays(2) == 3
+  expect session.refusal_of("lobby 2") == evict_mensah
+  session.give_all(["remove J", "lobby 2"])
+  expect (session.game.cash, session.bays(2)) == (1_228_800, 1)
+}
+
+test "a vacant floor can give up all its bays, and then can't be let" {
+  var session = cramped()
+  session.give_all(["evict 1", "express G-1"])
+  expect session.bays(1) == 0
+  expect session.refusal_of("sign 1 1") == "Floor 1 has no bays to let."
+  session.give_all(["remove K"])
+  expect session.respond("sign 1 1") == "Kwan Legal takes 1 at $30,160 a year. That cost $60,000."
+  expect session.game.cash == 1_024_800
+}
+
+test "a firm needs a bay on each of the floors that it would take" {
+  var session = cramped()
+  session.give_all(["evict 1", "evict 2", "express 2-3"])
+  expect (session.bays(1), session.bays(2), session.bays(3)) == (2, 0, 16)
+  expect session.refusal_of("sign 2 1") == "Floor 2 has no bays to let."
+  expect session.game.cash == 724_800
+}
+
+test "a tenant who is shut out of its one bay pays nothing, leaves and costs a star" {
+  var session = cramped()
+  session.give_all(["local 1-2", "serve A,B G,2-4"])
+  expect session.game.reputation == 5
+
+  reply = session.respond("next")
+  expect reply.contains("Crane Clinic (1): \"13 of our people had no way to get upstairs.\"")
+  expect reply.contains(" $0  SHUT OUT\n")
+  expect session.game.roll.on_floor(1) is none and session.game.reputation == 4
+}
