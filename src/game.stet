@@ -2,7 +2,8 @@
 import random
 import ./lease { Lease, RentRoll }
 import ./prices
-import ./shaft { Floor, Model, Shaft, Stops }
+import ./routes
+import ./shaft { Floor, Model, Shaft, Stops, ground }
 import ./statement { Statement }
 import ./tenant { Tenant }
 import ./tower { Tower }
@@ -47,6 +48,8 @@ pub type Game {
   pub readonly roll: RentRoll,
   pub readonly offers: Map<Size, Tenant>,  // by a number that stays the same all year
 }
+  // Every let floor has at least one bay, whatever the player does.
+  claim @roll.has_space_in(@tower)
 
 pub fn Game.new(seed: u32, last_year: Years) -> Game {
   var tower = Tower(4)
@@ -177,6 +180,11 @@ pub fn Game.close_year(edit self) -> Statement {
 
   // Those whose verdict is to leave are gone. The rest stay, and remember whether they grumbled.
   claim every floor: Floor { @roll.lease_on(floor) == renewal(result.accounts, floor) }
+
+  // Nobody stays on a floor that has no way to it.
+  claim every floor: Floor {
+    if not routes.has_way(@tower, ground, floor) { @roll.lease_on(floor) is none }
+  }
 
   closed = statement.draw_up(@tower, @roll, @seed_for(:typical_day))
   @cash += closed.rent - closed.upkeep

@@ -175,13 +175,37 @@ test "debt in the last year loses the tower before it can be sold" {
 type Purse = Int where 0 <= it <= 40
 
 test "orders are accepted, priced and carried out as a plain model says" (seed: u32, purse: Purse) {
-  var game = Game(seed, 20), rng = random.new(seed)
+  var game = Game(seed, 20)
   game.cash = 500_000 * purse
-  var model = PlainGame.of(game)
+  compare_with_model(edit game, seed)
+}
+
+test "so are those in a tower that has only a few bays left" (seed: u32) {
+  var game = Game(seed, 20)
+  game.cash = 100_000_000
+  game = game.after(:build(4))
+
+  // The orders name shafts A to E, so those are short, with room to grow.
+  for floor in 0..8 by 2 { game = game.after(:add_shaft(:local, [floor, floor + 1])) }
+  for _ in 0..7 { game = game.after(:add_shaft(:express, [0, 8])) }
+  compare_with_model(edit game, seed)
+}
+
+fn compare_with_model(edit game: Game, seed: u32) {
+  var model = PlainGame.of(game), rng = random.new(seed)
   for _ in 0..120 {
     order = any_order(edit rng)
     expected = model.after(order)
-    expect game.accepts(order) == (expected is not none)
+    refusal = game.refusal_of(order)
+    expect (refusal is none) == (expected is not none)
+    if refusal is some(reply) and model.squeezed_by(order) is some((floor, name)) {
+      expect reply
+        == if order is :sign(_, _) {
+          "Floor {floor} has no bays to let."
+        } else {
+          "That would leave no bays on floor {floor}. {name} would have to be evicted first."
+        }
+    }
 
     model = expected else continue
     game = game.after(order)
@@ -192,7 +216,7 @@ test "orders are accepted, priced and carried out as a plain model says" (seed: 
   }
 }
 
-fn Game.accepts(self, order: Order) -> Bool {
-  _ = @after(order) catch _ { return false }
-  true
+fn Game.refusal_of(self, order: Order) -> Text? {
+  _ = @after(order) catch e { return "{e}" }
+  none
 }

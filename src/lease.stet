@@ -63,6 +63,13 @@ pub spec fn RentRoll.lease_on(self, floor: Floor) -> Lease? {
   @leases[try @leases.find_where(lease => lease.covers(floor))]
 }
 
+// Says whether the tower leaves at least one bay on every let floor.
+pub spec fn RentRoll.has_space_in(self, tower: Tower) -> Bool {
+  every lease in @leases {
+    every floor: Floor { if lease.covers(floor) { tower.free_bays(floor) >= 1 } }
+  }
+}
+
 pub fn RentRoll.full_rent(self, tower: Tower) -> Size {
   @leases.sum(lease => lease.full_rent(tower))
 }

@@ -40,8 +40,25 @@ pub fn PlainGame.free_bays(self, floor: Floor) -> Int {
   20 - @shafts.values().sum(each => each.bays_on(floor)) - if @lobbies.has(floor) { 3 } else { 0 }
 }
 
-// Carries the order out regardless, and then returns none if it has left anything impossible.
 pub fn PlainGame.after(self, order: Order) -> PlainGame? {
+  if @squeezed_by(order) is none { @attempt(order) } else { none }
+}
+
+// Returns the lowest let floor that the order leaves with no bays, and its tenant's name, if nothing
+// else is wrong with the order.
+pub fn PlainGame.squeezed_by(self, order: Order) -> (Floor, Text)? {
+  next = try @attempt(order)
+  for floor in 0..=next.height {
+    if next.occupants(floor) is [lowest] and next.free_bays(floor) == 0 {
+      return (floor, next.tenants[lowest].name)
+    }
+  }
+
+  none
+}
+
+// Carries the order out regardless, and then returns none if it has left anything impossible.
+fn PlainGame.attempt(self, order: Order) -> PlainGame? {
   var next = copy self
   if not next.carry_out(order) or next.cash < 0 { return none }
 

@@ -64,7 +64,7 @@ fn check_year(year: Statement) {
   for account in year.accounts {
     for floor in account.lease.floors() {
       is_served = year.tower.shafts.any(shaft => shaft.stops.has(floor))
-      if not is_served and year.tower.free_bays(floor) > 0 { expect account.rent == 0 }
+      if not is_served { expect account.rent == 0 }
     }
   }
 }

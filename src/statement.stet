@@ -17,6 +17,8 @@ pub data Statement {
 }
 
 pub fn draw_up(tower: Tower, roll: RentRoll, day_seed: Int) -> Statement {
+  proved require roll.has_space_in(tower)
+
   // Every tenant has one account, which is settled by the trips that the statement shows.
   claim result.accounts.size == roll.leases.size
   claim every i, lease in roll.leases {
@@ -33,9 +35,7 @@ pub fn draw_up(tower: Tower, roll: RentRoll, day_seed: Int) -> Statement {
   // Nobody pays for offices that can't be reached, or stays in them.
   claim every account in result.accounts {
     every floor: Floor {
-      if account.lease.covers(floor)
-          and tower.free_bays(floor) > 0
-          and not routes.has_way(tower, ground, floor) {
+      if account.lease.covers(floor) and not routes.has_way(tower, ground, floor) {
         account.rent == 0 and account.verdict.leaves
       }
     }
