@@ -7,10 +7,6 @@
   nothing. A shaft that starts at the ground does take space on every floor beneath its top.
 - **How does a game end?** The spec doesn't say. Here the tower is sold after 20 years, or the
   number that the player asks for, and is lost sooner if a year ends in debt.
-- **What becomes of a tenant when shafts take all of its space?** The spec doesn't say. Here it has
-  nobody, so it makes no trips and pays nothing, but it stays, is shown as content and can earn a
-  star, even if no car goes there. Such a floor can be let, too. The alternatives are that the
-  tenant walks out, or that an order which takes a let floor's last bay is refused.
 
 ## Rules that must always hold
 1. A shaft takes the same space on every floor it passes through, whether it stops there or not,
@@ -18,21 +14,29 @@
 2. A car never carries more people than its capacity.
 3. A car never stops at a floor that it doesn't serve.
 4. Tenants judge the service by the trips that their own people actually made, and by no others.
-5. A higher floor pays more rent for the same space, but nobody pays for a floor they can't reach.
+5. A higher floor pays more rent for the same space, but a tenant with no way to one of its floors
+   pays nothing and leaves, with no exception.
 6. Nobody is lost in the building: everyone who has a way to their floor gets there, and gets home.
 7. My money adds up: I can't spend what I don't have, no floor is let twice, and my cash changes by
    just what the statement shows.
+8. Every let floor has at least one bay, whatever orders I give.
+9. A refused order changes nothing, even if it names several shafts, and `undo` doesn't count it.
 
 ## Other rules
 The game's `rules` command gives the prices, the thresholds and how reputation works. These are the
 rest.
-- A shaft has one car. Space is never kept for a tenant: a new shaft or lobby takes it from let
-  floors too, and the tenant's rent and headcount shrink with it. The rent that an order is said to
-  take or free is the full rent, even if the tenant is grumbling.
-- The ground floor can't be let, but shafts have only its 20 bays there too.
+- A shaft has one car. A new shaft or lobby takes space from let floors too, and the tenant's rent
+  and headcount shrink with it. The rent that an order is said to take or free is the full rent, even
+  if the tenant is grumbling.
+- An order that would take a let floor's last bay is refused, even if the tenant has other floors.
+  The reply names the lowest such floor and the tenant to evict first. An order that doesn't fit at
+  all is told that there's no room instead.
+- Signing is refused if any of the firm's floors has no bays. The reply names the lowest, and the
+  offer stays open.
+- The ground floor can't be let, but shafts have only its 20 bays there too. It can give up all of
+  them, and so can a vacant floor.
 - Removing a shaft or a lobby, or shortening a shaft, is free and refunds nothing.
 - `serve` needs commas between its shafts, since G can be a shaft or a floor.
-- An order that's refused changes nothing, even if it names several shafts.
 - Offers lapse at the end of the year. Leases don't: a tenant stays until it leaves or is evicted.
 - People take the route with the fewest rides, and then the fewest floors, whatever the queues. They
   board the first car that has room and stops where they need it. Nobody gives up waiting, so a
@@ -46,7 +50,6 @@ rest.
   People choose the one that's the fewest floors away by the route that they'd ride, and the lower
   of two that are as near. Staff on the lower floors get the meals first.
 - Staff of a tenant with several floors go to meetings between them.
-- If any of a tenant's people have no way to their floor, it pays nothing for any of its floors.
 - A trip that takes exactly as long as the tenant's patience isn't slow. Times are shown rounded
   down, so one that's half a second over looks the same.
 - The statement counts a wait on the floor where it was spent, so the morning queue is under G.

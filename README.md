@@ -32,7 +32,8 @@ Each proof is about a call that returns. None rules out a panic, or shows that a
 
 - **Space.** Adding a shaft takes the same space on every floor from its lowest stop to its highest,
   and none elsewhere. Removing it gives just that back. No floor gives up more space than it has, and
-  the tower takes any shaft that fits. How many bays a shaft or a lobby takes is only tested.
+  a shaft is said to have no room only if it doesn't fit. Every let floor has at least one bay,
+  whatever orders you give. How many bays a shaft or a lobby takes is only tested.
 - **Cars.** A car never holds more than its capacity, never stops at a floor that it doesn't serve,
   and lets people out only at the floor that they asked for. Every ride in the day's record is between
   two stops of its own shaft. Someone who has called a car stays in a queue or a car until their one
@@ -46,8 +47,8 @@ Each proof is about a call that returns. None rules out a panic, or shows that a
 - **Hours.** A worker plans to arrive, and to go to any lunch, within their own employer's hours.
 - **Verdicts.** With up to 10% of its trips slow, a tenant pays in full and stays. With up to 25% it
   pays 90%, and leaves if it grumbled last year too. With more it pays half and leaves. If there's no
-  way to one of its floors that has any bays left, it pays nothing and leaves. That nobody who has a
-  way is turned away is only tested.
+  way to one of its floors, it pays nothing and leaves. That nobody who has a way is turned away is
+  only tested.
 - **The year's end.** Those who are leaving are gone next year, and the rest keep their floors. Each
   walkout costs a star, a year with tenants who are all content earns one, and reputation stays from
   one star to five.
@@ -67,6 +68,7 @@ Besides what's named above:
   up, and gets home. This runs on generated towers of up to 24 floors.
 - Which orders are accepted, what they cost and what they change, and that a route passes the fewest
   floors for its number of rides. Each is compared with a slow model.
+- That a refused order changes nothing, and which floor and tenant its reply names.
 - How cars answer calls, that they leave them to each other, and how long stops and runs take.
 - Headcounts, who goes out to lunch and where, meetings, visits and going home.
 - That a trial is a different day from the one that's judged, undo, offers, the ending and the price

@@ -79,6 +79,7 @@ test "so does everyone in a full, tall tower with many cars and lobbies" (seed: 
 
   for floor in 1..=24 {
     trade = Trade.all[rng.below(Trade.all.size)]
+    if tower.free_bays(floor) == 0 { continue }
     roll.sign(Lease { tenant: Tenant.typical("Voss", trade), floor }, tower)
   }
 

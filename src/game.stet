@@ -19,7 +19,11 @@ pub type Order =
   | sign(offer: Size, Floor)
   | evict(Floor)
 
-pub type Refusal = too_costly(cash: Int) | no_such_shaft(Text) | no_such_offer(Size)
+pub type Refusal =
+  | too_costly(cash: Int)
+  | no_such_shaft(Text)
+  | no_such_offer(Size)
+  | takes_last_bay(Floor, tenant: Text)
 
 pub Refusal is Shown {
   fn text(self) -> Text {
@@ -27,6 +31,8 @@ pub Refusal is Shown {
       :too_costly(cash) => "That costs more than the {prices.dollars(cash)} you have."
       :no_such_shaft(name) => "There's no shaft {name}."
       :no_such_offer(number) => "There's no offer {number}."
+      :takes_last_bay(floor, tenant) =>
+        "That would leave no bays on floor {floor}. {tenant} would have to be evicted first."
     }
   }
 }
@@ -103,19 +109,12 @@ fn Game.carry_out(edit self, order: Order) -> Size {
   match order {
     :build(floors) => @build(floors)
     :add_shaft(model, stops) => @add_shaft(model, stops)
-    :serve(names, stops) => {
-      var cost: Size = 0
-      for name in names { cost += @serve(name, stops) }
-      cost
-    }
+    :serve(names, stops) => @serve(names, stops)
     :remove(names) => {
-      for name in names { _ = @remove_shaft(name) }
+      for name in names { _ = remove_shaft(edit @tower, name) }
       0
     }
-    :add_lobby(floor) => {
-      @tower.add_lobby(floor)
-      prices.lobby_cost
-    }
+    :add_lobby(floor) => @add_lobby(floor)
     :remove_lobby(floor) => {
       @tower.remove_lobby(floor)
       0
@@ -140,21 +139,49 @@ fn Game.build(edit self, floors: Size) -> Size {
 
 fn Game.add_shaft(edit self, model: Model, stops: Stops) -> Size {
   shaft = Shaft { number: @tower.unused_number(), model, stops }
-  @tower.add_shaft(shaft)
+  var planned = @tower
+  planned.add_shaft(shaft)
+  @remodel(planned)
   prices.shaft_cost(shaft)
 }
 
-fn Game.serve(edit self, name: Str, stops: Stops) -> Size {
-  before = @remove_shaft(name)
-  after = Shaft { ..before, stops }
-  @tower.add_shaft(after)
-  prices.rework_cost(before, after)
+fn Game.serve(edit self, names: [Text], stops: Stops) -> Size {
+  var planned = @tower, cost: Size = 0
+  for name in names {
+    before = remove_shaft(edit planned, name)
+    after = Shaft { ..before, stops: copy stops }
+    planned.add_shaft(after)
+    cost += prices.rework_cost(before, after)
+  }
+
+  @remodel(planned)
+  cost
 }
 
-fn Game.remove_shaft(edit self, name: Str) -> Shaft {
-  found = @tower.shafts.find_where(shaft => shaft.name() == name)
+fn remove_shaft(edit tower: Tower, name: Str) -> Shaft {
+  found = tower.shafts.find_where(shaft => shaft.name() == name)
   index = found else fail Refusal.no_such_shaft(name)
-  @tower.remove_shaft(index)
+  tower.remove_shaft(index)
+}
+
+fn Game.add_lobby(edit self, floor: Floor) -> Size {
+  var planned = @tower
+  planned.add_lobby(floor)
+  @remodel(planned)
+  prices.lobby_cost
+}
+
+// Takes the plan for a whole order, so that one which doesn't fit at all has been told so already.
+fn Game.remodel(edit self, take planned: Tower) {
+  // One bay is enough, and a floor that isn't let needs none.
+  claim succeeds == (old @roll).has_space_in(old planned)
+
+  if @roll.lowest_without_bays(planned) is some(floor) {
+    lease = @roll.on_floor(floor) else panic("the floor is let")
+    fail Refusal.takes_last_bay(floor, lease.tenant.name)
+  }
+
+  @tower = planned
 }
 
 fn Game.sign(edit self, offer: Size, floor: Floor) -> Size {

@@ -24,6 +24,7 @@ pub fn rules() -> Text {
     SPACE. A floor has {floor_bays} bays. Tenants take whole floors, and pay for the bays that are left, with
     {lease.premium_percent_per_floor}% added for each floor above the ground. A shaft runs from its lowest stop to its highest.
     People change cars only on G and at transfer lobbies, which take {lobby_bays} bays. There are no stairs.
+    A let floor keeps at least one bay, and a floor with none can't be let.
 
     {cars()}
     SERVICE. A trip is slow if it takes longer than the tenant's patience, from pressing the button to

@@ -4,6 +4,7 @@ test "the rules quote the figures that the claims and the other tests hold the g
       "A floor has 20 bays.",
       "\n4% added for each floor",
       "transfer lobbies, which take 3 bays.",
+      "A let floor keeps at least one bay",
       "local       1     12  3s + 1.5s a floor  $150,000 + $12,000 a floor  $25,000\n",
       "express     2     24  6s + 0.5s a floor  $400,000 + $24,000 a floor  $60,000\n",
       "over 10% slow   it grumbles and pays 90%,",

@@ -10,7 +10,11 @@ pub fn Lease.top(self) -> Floor { @floor + @tenant.floors - 1 }
 
 pub fn Lease.covers(self, floor: Floor) -> Bool { @floor <= floor < @floor + @tenant.floors }
 
-pub fn Lease.floors(self) -> List<Floor> { List.filled_by(@tenant.floors, i => @floor + i) }
+pub fn Lease.floors(self) -> List<Floor> {
+  claim every floor: Floor { result.has(floor) == @covers(floor) }
+
+  List.filled_by(@tenant.floors, i => @floor + i)
+}
 
 pub fn Lease.address(self) -> Text {
   if @tenant.floors == 1 { "{@floor}" } else { "{@floor}-{@top()}" }
@@ -37,13 +41,14 @@ pub fn Lease.full_rent(self, tower: Tower) -> Size {
   @floors().sum(floor => floor_rent(@tenant.rate, floor, tower.free_bays(floor)))
 }
 
-pub type LeaseProblem = on_the_ground | already_let(Floor) | not_let
+pub type LeaseProblem = on_the_ground | already_let(Floor) | no_bays(Floor) | not_let
 
 pub LeaseProblem is Shown {
   fn text(self) -> Text {
     match self {
       :on_the_ground => "The ground floor isn't for rent."
       :already_let(floor) => "Floor {floor} is already let."
+      :no_bays(floor) => "Floor {floor} has no bays to let."
       :not_let => "Nobody rents that floor."
     }
   }
@@ -66,8 +71,27 @@ pub spec fn RentRoll.lease_on(self, floor: Floor) -> Lease? {
 // Says whether the tower leaves at least one bay on every let floor.
 pub spec fn RentRoll.has_space_in(self, tower: Tower) -> Bool {
   every lease in @leases {
-    every floor: Floor { if lease.covers(floor) { tower.free_bays(floor) >= 1 } }
+    every floor: Floor {
+      if lease.covers(floor) { tower.free_bays(floor) >= 1 }
+    }
   }
+}
+
+// Returns the lowest let floor that this tower leaves with no bays.
+pub fn RentRoll.lowest_without_bays(self, tower: Tower) -> Floor? {
+  claim (result is none) == @has_space_in(tower)
+  claim if result is some(lowest) {
+    tower.free_bays(lowest) == 0 and @lease_on(lowest) is not none and every floor: Floor {
+      if floor < lowest and @lease_on(floor) is not none { tower.free_bays(floor) >= 1 }
+    }
+  }
+
+  let_floors = @leases.flat_map(lease => lease.floors())
+  prove every floor: Floor {
+    if @lease_on(floor) is not none { let_floors.has(floor) }
+  }
+
+  let_floors.filter(floor => tower.free_bays(floor) == 0).min()
 }
 
 pub fn RentRoll.full_rent(self, tower: Tower) -> Size {
@@ -75,7 +99,7 @@ pub fn RentRoll.full_rent(self, tower: Tower) -> Size {
 }
 
 pub fn RentRoll.sign(edit self, take lease: Lease, tower: Tower) {
-  // Any floors that exist, are upstairs and are empty can be let, and no others.
+  // Any floors that exist, are upstairs, are empty and have a bay can be let, and no others.
   claim succeeds == (old self).has_room_for(old lease, tower)
   claim @leases == if succeeds { old @leases + [old lease] } else { old @leases }
 
@@ -83,6 +107,7 @@ pub fn RentRoll.sign(edit self, take lease: Lease, tower: Tower) {
   if lease.top() > tower.height { fail Misfit.no_such_floor(lease.top()) }
   for floor in lease.floor..lease.top() + 1 {
     if @on_floor(floor) is not none { fail LeaseProblem.already_let(floor) }
+    if tower.free_bays(floor) == 0 { fail LeaseProblem.no_bays(floor) }
   }
 
   @leases.push(lease)
@@ -92,7 +117,9 @@ spec fn RentRoll.has_room_for(self, lease: Lease, tower: Tower) -> Bool {
   lease.floor >= 1
     and lease.floor + lease.tenant.floors - 1 <= tower.height
     and every floor: Floor {
-      if lease.covers(floor) { not @leases.any(other => other.covers(floor)) }
+      if lease.covers(floor) {
+        tower.free_bays(floor) >= 1 and not @leases.any(other => other.covers(floor))
+      }
     }
 }
 

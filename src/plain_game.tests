@@ -44,8 +44,8 @@ pub fn PlainGame.after(self, order: Order) -> PlainGame? {
   if @squeezed_by(order) is none { @attempt(order) } else { none }
 }
 
-// Returns the lowest let floor that the order leaves with no bays, and its tenant's name, if nothing
-// else is wrong with the order.
+// Returns the lowest let floor that the order leaves with no bays, and its tenant's name, if
+// nothing else is wrong with the order.
 pub fn PlainGame.squeezed_by(self, order: Order) -> (Floor, Text)? {
   next = try @attempt(order)
   for floor in 0..=next.height {

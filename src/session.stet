@@ -153,7 +153,7 @@ fn what_was_done(order: Order, before: Game, after: Game) -> Text {
   }
 }
 
-// Warns of tenants with a floor that has no way to it, which shuts them out if it has any bays.
+// Warns of tenants with a floor that has no way to it, which shuts them out.
 fn access_warnings(game: Game) -> List<Text> {
   game.roll.leases
     .filter(lease => lease.floors().any(floor => not routes.is_reachable(game.tower, floor)))

@@ -134,6 +134,17 @@ test "longer shafts can't take the last bays on one of a tenant's floors" {
   expect (session.game.cash, session.bays(2)) == (1_292_800, 1)
 }
 
+test "an order for several shafts is judged by all that it would do" {
+  var session = cramped()
+  session.give_all(["local 2-3", "local 3-4", "local 3-4"])
+  expect (session.bays(1), session.bays(2)) == (2, 1)
+
+  // L takes the last bay on floor 2. Then K takes the last on floor 1, but M doesn't fit.
+  expect session.refusal_of("serve L 1-4") == evict_mensah
+  expect session.refusal_of("serve L,K 1-4") == evict_crane
+  expect session.refusal_of("serve L,M 1-4") == "There's no room for that on floor 2."
+}
+
 test "a lobby can't take a tenant's last bays" {
   var session = cramped()
   session.give_all(["remove J", "local 1-2"])

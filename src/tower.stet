@@ -78,6 +78,9 @@ pub fn Tower.remove_shaft(edit self, index: Size) -> Shaft {
     @free_bays(floor) - (old self).free_bays(floor) == space_taken(result, floor)
   }
 
+  // Its number is free to be used again.
+  claim @shafts.all(other => other.number != result.number)
+
   @shafts.remove(index)
 }
 
