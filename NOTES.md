@@ -1,16 +1,11 @@
 # Notes
 
 ## Open questions about the spec
-- **Does a shaft that starts at a transfer lobby take space below that lobby?** The spec says both
-  "all the floors beneath it" and "every floor it passes through". Here a shaft runs from its lowest
-  stop to its highest and takes space only there, since transfer lobbies would otherwise save
-  nothing. A shaft that starts at the ground does take space on every floor beneath its top.
-- **How does a game end?** The spec doesn't say. Here the tower is sold after 20 years, or the
-  number that the player asks for, and is lost sooner if a year ends in debt.
+None.
 
 ## Rules that must always hold
 1. A shaft takes the same space on every floor it passes through, whether it stops there or not,
-   and no floor gives up more space than it has.
+   and only from its lowest stop to its highest. No floor gives up more space than it has.
 2. A car never carries more people than its capacity.
 3. A car never stops at a floor that it doesn't serve.
 4. Tenants judge the service by the trips that their own people actually made, and by no others.
@@ -43,9 +38,9 @@ rest.
   jammed day can run past midnight.
 - Of two routes that are as good, everyone takes the one whose last change is lower.
 - Cars pick people up where they stand before any other sets off. The rest choose in order of their
-  letters, and a second comes for the same person only if it would be over 10 seconds sooner.
-- A car sweeps up and then down, and leaves a call to another car that's about to answer it. Until
-  11:00, an idle car goes back to its lowest stop.
+  letters. When just one person is waiting, a second car comes for them only if it would be over 10
+  seconds sooner. When several people are waiting, a car may make a needless run.
+- A car sweeps up and then down. Until 11:00, an idle car goes back to its lowest stop.
 - A canteen serves 20 meals a day for each bay. A trip to it counts for the diner's employer.
   People choose the one that's the fewest floors away by the route that they'd ride, and the lower
   of two that are as near. Staff on the lower floors get the meals first.
@@ -55,6 +50,7 @@ rest.
 - The statement counts a wait on the floor where it was spent, so the morning queue is under G.
   "Slow trips" is the tenant's own share, wherever its people waited, rounded up.
 - A trial plays a different day from the one that's judged, and changes nothing.
+- The game ends with the sale after the last year, or sooner if a year ends in debt.
 - The sale counts each tenant who is staying at the rent in the last statement, so 90% for one who
   is grumbling. A tower that makes a loss sells for nothing.
 - A game isn't saved. The end of the input ends it.

@@ -69,7 +69,7 @@ Besides what's named above:
 - Which orders are accepted, what they cost and what they change, and that a route passes the fewest
   floors for its number of rides. Each is compared with a slow model.
 - That a refused order changes nothing, and which floor and tenant its reply names.
-- How cars answer calls, that they leave them to each other, and how long stops and runs take.
+- How cars answer calls, that they leave a lone caller to each other, and how long stops and runs take.
 - Headcounts, who goes out to lunch and where, meetings, visits and going home.
 - That a trial is a different day from the one that's judged, undo, offers, the ending and the price
   of the sale.
