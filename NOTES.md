@@ -9,17 +9,20 @@ None.
 2. A car never carries more people than its capacity.
 3. A car never stops at a floor that it doesn't serve.
 4. Tenants judge the service by the trips that their own people actually made, and by no others.
+   They go by what those trips really took, walks included, and never by the reckoning.
 5. A higher floor pays more rent for the same space, but a tenant with no way to one of its floors
-   pays nothing and leaves, with no exception.
-6. Nobody is lost in the building: everyone who has a way to their floor gets there, and gets home.
+   pays nothing and leaves, with no exception. The stairs don't count as a way.
+6. Nobody is lost in the building: everyone who has a way to their floor makes each trip once, and
+   gets home.
 7. My money adds up: I can't spend what I don't have, no floor is let twice, and my cash changes by
    just what the statement shows.
 8. Every let floor has at least one bay, whatever orders I give.
 9. A refused order changes nothing, even if it names several shafts, and `undo` doesn't count it.
+10. Nobody takes a way when another that's open to them reckons quicker as they set off.
 
 ## Other rules
-The game's `rules` command gives the prices, the thresholds and how reputation works. These are the
-rest.
+The game's `rules` command gives the prices, the thresholds, how reputation works, how people reckon
+a way, who can take the stairs and where people lunch. These are the rest.
 - A shaft has one car. A new shaft or lobby takes space from let floors too, and the tenant's rent
   and headcount shrink with it. The rent that an order is said to take or free is the full rent, even
   if the tenant is grumbling.
@@ -33,22 +36,32 @@ rest.
 - Removing a shaft or a lobby, or shortening a shaft, is free and refunds nothing.
 - `serve` needs commas between its shafts, since G can be a shaft or a floor.
 - Offers lapse at the end of the year. Leases don't: a tenant stays until it leaves or is evicted.
-- People take the route with the fewest rides, and then the fewest floors, whatever the queues. They
-  board the first car that has room and stops where they need it. Nobody gives up waiting, so a
-  jammed day can run past midnight.
-- Of two routes that are as good, everyone takes the one whose last change is lower.
+- People keep to the way that they chose on setting off. They board the first car that has room and
+  stops where they need it, even if they reckoned on another. Nobody gives up waiting, so a jammed
+  day can run past midnight.
+- Of two ways that reckon the same, the one with fewer rides wins, and a walk has none. Then the
+  lower last change wins, then the one before, and so on.
+- People who set off together choose in turn, lower desks first, each seeing those before them in the
+  queues. Someone who is changing cars is in no queue for the 5 seconds that it really takes, and
+  then joins the next in that same order.
 - Cars pick people up where they stand before any other sets off. The rest choose in order of their
   letters. When just one person is waiting, a second car comes for them only if it would be over 10
   seconds sooner. When several people are waiting, a car may make a needless run.
 - A car sweeps up and then down. Until 11:00, an idle car goes back to its lowest stop.
 - A canteen serves 20 meals a day for each bay. A trip to it counts for the diner's employer.
-  People choose the one that's the fewest floors away by the route that they'd ride, and the lower
-  of two that are as near. Staff on the lower floors get the meals first.
+  Of two that are as quick to reach, people choose the lower. Staff on the lower floors get the meals
+  first.
 - Staff of a tenant with several floors go to meetings between them.
 - A trip that takes exactly as long as the tenant's patience isn't slow. Times are shown rounded
   down, so one that's half a second over looks the same.
 - The statement counts a wait on the floor where it was spent, so the morning queue is under G.
   "Slow trips" is the tenant's own share, wherever its people waited, rounded up.
+- A walk is one of its tenant's trips, but adds no call, wait or rider to the statement. The line
+  "Trips by the stairs" comes straight under the shafts, and is left out if there were none.
+- In `trips`, "Changed" counts the trips with several rides. "Avg wait" covers only trips by car, and
+  "Door to door" covers them all.
+- `route` gives a visitor's way with nobody waiting, and says so if staff would walk instead. Its time
+  is the reckoning. It lists all the cars for each ride, with AA after Z, and changes nothing.
 - A trial plays a different day from the one that's judged, and changes nothing.
 - The game ends with the sale after the last year, or sooner if a year ends in debt.
 - The sale counts each tenant who is staying at the rent in the last statement, so 90% for one who
