@@ -1,6 +1,7 @@
 // Runs the cars. Each sweeps up and then down, picks up the people who are going its way, and
 // leaves alone the calls that another car is about to answer.
 import ./car { Call, Car, Rider }
+import ./landing { Direction, Landing, nobody_waiting }
 import ./shaft { Floor, Shaft }
 import ./tower { Tower }
 
@@ -26,12 +27,6 @@ spec fn serves(shaft: Shaft, call: Call) -> Bool {
   shaft.stops.has(call.from) and shaft.stops.has(call.to)
 }
 
-type Direction = up | down
-
-fn Direction.leads(self, from: Floor, to: Floor) -> Bool {
-  if self == :up { to > from } else { to < from }
-}
-
 // `heading` is the way that the car means to leave that floor.
 data Stop { floor: Floor, heading: Direction }
 
@@ -44,14 +39,14 @@ type Elevator {
 
 pub type Dispatcher {
   elevators: List<Elevator>,
-  landings: List<List<Call>>,  // the queue on each floor, longest wait first
+  pub readonly landings: List<Landing>,  // by floor
 }
 
 pub spec fn Dispatcher.shafts(self) -> [Shaft] { @elevators.map(elevator => elevator.car.shaft) }
 
 // Counts how often this call is in a queue or aboard a car.
 pub spec fn Dispatcher.holds(self, call: Call) -> Int {
-  @landings.sum(queue => queue.count(each => each == call))
+  @landings.sum(landing => landing.queue.count(each => each == call))
     + @elevators.sum(elevator => elevator.holds(call))
 }
 
@@ -63,7 +58,7 @@ pub fn Dispatcher.new(tower: Tower) -> Dispatcher {
 
   Dispatcher {
     elevators: tower.shafts.map(shaft => Elevator { car: Car(shaft) }),
-    landings: List.filled(tower.height + 1, List<Call>()),
+    landings: nobody_waiting(tower),
   }
 }
 
@@ -73,7 +68,7 @@ pub fn Dispatcher.add_call(edit self, call: Call) {
     @holds(each) == (old self).holds(each) + if each == call { 1 } else { 0 }
   }
 
-  @landings[call.from].push(call)
+  @landings[call.from].join(call)
 }
 
 // Returns when a car will next finish what it's doing, or none if they're all idle.
@@ -134,7 +129,7 @@ fn Dispatcher.free_cars(self, now: Duration) -> List<Size> {
 
 fn Dispatcher.has_pickup_here(self, elevator: Elevator, now: Duration) -> Bool {
   floor = elevator.car.floor
-  not @landings[floor].is_empty() and @next_stop(elevator, now)?.floor == floor
+  not @landings[floor].queue.is_empty() and @next_stop(elevator, now)?.floor == floor
 }
 
 // Returns the people who got out.
@@ -167,20 +162,20 @@ fn Dispatcher.operate(edit self, index: Size, now: Duration) -> List<Rider> {
 }
 
 // Returns how many got in.
-fn Elevator.load(edit self, edit queue: List<Call>, now: Duration) -> Size {
+fn Elevator.load(edit self, edit landing: Landing, now: Duration) -> Size {
   claim @car.shaft == old @car.shaft
   claim every call: Call {
-    @holds(call) + queue.count(each => each == call)
-      == (old self).holds(call) + (old queue).count(each => each == call)
+    @holds(call) + landing.queue.count(each => each == call)
+      == (old self).holds(call) + (old landing).queue.count(each => each == call)
   }
 
-  var left = List<Call>()
-  for call in queue {
-    if not (@heading.leads(call.from, call.to) and @car.board(call, now)) { left.push(call) }
+  var left = Landing()
+  for call in landing.queue {
+    if not (@heading.leads(call.from, call.to) and @car.board(call, now)) { left.join(call) }
   }
 
-  boarded = queue.size - left.size
-  queue = left
+  boarded = landing.queue.size - left.queue.size
+  landing = left
   boarded
 }
 
@@ -236,7 +231,7 @@ fn Dispatcher.next_stop(self, elevator: Elevator, now: Duration) -> Stop? {
 
 // Says whether someone at the stop could use this car, and won't fit in one that's on its way.
 fn Dispatcher.has_open_call(self, elevator: Elevator, stop: Stop, now: Duration) -> Bool {
-  queue = @landings[stop.floor]
+  queue = @landings[stop.floor].queue
   if queue.is_empty() { return false }
 
   var coming = @cars_coming(elevator, stop, now)

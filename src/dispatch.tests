@@ -170,14 +170,14 @@ test "no car sets off empty for one person whom another is picking up" (
 }
 
 fn expect_no_wasted_run(before: Dispatcher, after: Dispatcher) {
-  waiting = before.landings.flat_map(queue => queue)
+  waiting = before.landings.flat_map(landing => landing.queue)
   [caller] = waiting else return
   for index, sent in after.elevators {
     if sent.car.floor == before.elevators[index].car.floor or not sent.car.riders.is_empty() {
       continue
     }
 
-    expect after.landings[sent.car.floor] == [caller]
+    expect after.landings[sent.car.floor].queue == [caller]
     for other in before.elevators {
       shaft = other.car.shaft
       turns_there =
