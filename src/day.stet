@@ -1,7 +1,8 @@
 // Plays people's plans through a day, and records every trip.
 import ./car { Call }
 import ./dispatch { Dispatcher, Ride }
-import ./people { Person, Purpose }
+import ./landing { Landing }
+import ./people { Errand, Person, Purpose }
 import ./routes
 import ./shaft { Floor, ground }
 import ./tower { Tower }
@@ -42,16 +43,17 @@ pub fn play(tower: Tower, people: [Person]) -> List<Trip> {
   for index in 0..people.size {
     invariant every person in people[..index] { gets_in_or_is_recorded(person, tower, day.trips) }
 
-    day.start_errand(index, now)
+    day.admit(index)
   }
 
-  while earlier(day.calls.peek()?.made_at, dispatcher.next_event(now)) is some(next) {
+  while earlier(day.turns.peek()?.time, dispatcher.next_event(now)) is some(next) {
     invariant day.tower == tower and day.people() == people
     invariant dispatcher.shafts() == tower.shafts
 
     now = next
-    while day.calls.peek()?.made_at == now {
-      dispatcher.add_call(day.calls.pop(is_sooner) else panic("a call was just seen"))
+    while day.turns.peek()?.time == now {
+      turn = day.turns.pop(is_sooner) else panic("a turn was just seen")
+      dispatcher.add_call(day.take_turn(turn, dispatcher.landings))
     }
 
     for ride in dispatcher.advance(now) { day.end_ride(ride) }
@@ -83,7 +85,10 @@ fn earlier(a: Duration?, b: Duration?) -> Duration? {
   if a is some(first) and b is some(second) { min(first, second) } else { a else b }
 }
 
-fn is_sooner(a: Call, b: Call) -> Bool { (a.made_at, a.person) < (b.made_at, b.person) }
+// The moment when a person sets off, or gets to the next car of their trip.
+data Turn { time: Duration, person: Size }
+
+fn is_sooner(a: Turn, b: Turn) -> Bool { (a.time, a.person) < (b.time, b.person) }
 
 type Traveler {
   person: Person,
@@ -96,8 +101,8 @@ type Traveler {
 type Day {
   tower: Tower,
   travelers: List<Traveler>,
-  calls: Heap<Call> = Heap(),  // those that haven't been made yet
-  known_routes: Map<(Floor, Floor), List<Floor>?> = Map(),
+  turns: Heap<Turn> = Heap(),  // those that are still to come
+  is_reachable: Map<Floor, Bool> = Map(),
   trips: List<Trip> = [],
 }
   claim every trip in @trips {
@@ -109,37 +114,45 @@ type Day {
     }
   }
   // No route is remembered that isn't there.
-  claim every (from, to), route in @known_routes {
-    (route is not none) == routes.has_way(@tower, from, to)
-  }
+  claim every floor, known in @is_reachable { known == routes.has_way(@tower, ground, floor) }
 
 spec fn Day.people(self) -> [Person] { @travelers.map(traveler => traveler.person) }
 
-spec fn Traveler.is_at_the_door(self) -> Bool { @floor == ground and @errands_done == 0 }
+// Someone who can't get to their floor goes home, and makes none of their other trips.
+fn Day.admit(edit self, index: Size) {
+  claim @tower == old @tower and @travelers == old @travelers
+  claim (old @trips).is_prefix_of(@trips)
+  claim gets_in_or_is_recorded(@travelers[index].person, @tower, @trips)
 
-fn Day.start_errand(edit self, index: Size, now: Duration) {
+  floor = @travelers[index].person.errands.first()?.to else return
+  if @is_reachable.get_or_insert_by(floor, () => routes.is_reachable(@tower, floor)) {
+    @await_errand(index, 0s)
+  } else {
+    @trips.push(@travelers[index].trip(:no_way))
+  }
+}
+
+// Books the turn on which someone who has just arrived will next set off.
+fn Day.await_errand(edit self, index: Size, arrived_at: Duration) {
+  traveler = @travelers[index]
+  errand = traveler.person.errands.get(traveler.errands_done) else return
+  time = max(errand.not_before, arrived_at + errand.stay)
+  @turns.push(Turn { time, person: index }, is_sooner)
+}
+
+// A person chooses their way as they set off, and keeps to it.
+fn Day.take_turn(edit self, turn: Turn, landings: [Landing]) -> Call {
   claim @tower == old @tower and @people() == (old self).people()
   claim (old @trips).is_prefix_of(@trips)
-  claim every i in 0..@travelers.size { i == index or @travelers[i] == (old @travelers)[i] }
-  claim if (old @travelers)[index].is_at_the_door() {
-    gets_in_or_is_recorded(@travelers[index].person, @tower, @trips)
+
+  edit traveler = @travelers[turn.person]
+  if traveler.exits.is_empty() {
+    route = routes.find(@tower, landings, traveler.floor, traveler.errand().to)
+      else panic("someone who got in plans only trips that have a way")
+    traveler.exits = route.exits
   }
 
-  edit traveler = @travelers[index]
-  errand = traveler.person.errands.get(traveler.errands_done) else return
-  from = traveler.floor
-  route =
-    @known_routes.get_or_insert_by((from, errand.to), () => routes.find(@tower, from, errand.to))
-  exits = route else {
-    if traveler.errands_done > 0 { panic("someone who got in plans only trips that have a way") }
-
-    // Someone who can't get to their floor goes home, and makes none of their other trips.
-    @trips.push(traveler.trip(:no_way))
-    return
-  }
-
-  traveler.exits = exits
-  @calls.push(traveler.next_call(index, max(errand.not_before, now + errand.stay)), is_sooner)
+  Call { person: turn.person, from: traveler.floor, to: traveler.exits[0], made_at: turn.time }
 }
 
 fn Day.end_ride(edit self, ride: Ride) {
@@ -152,21 +165,19 @@ fn Day.end_ride(edit self, ride: Ride) {
   traveler.floor = traveler.exits.remove(0)
   traveler.rides.push(ride)
   if not traveler.exits.is_empty() {
-    @calls.push(traveler.next_call(index, ride.arrived_at + change_time), is_sooner)
+    @turns.push(Turn { time: ride.arrived_at + change_time, person: index }, is_sooner)
     return
   }
 
   @trips.push(traveler.trip(:made(traveler.rides)))
   traveler.rides.clear()
   traveler.errands_done += 1
-  @start_errand(index, ride.arrived_at)
+  @await_errand(index, ride.arrived_at)
 }
 
-fn Traveler.next_call(self, index: Size, made_at: Duration) -> Call {
-  Call { person: index, from: @floor, to: @exits[0], made_at }
-}
+fn Traveler.errand(self) -> Errand { @person.errands[@errands_done] }
 
 fn Traveler.trip(self, take outcome: Outcome) -> Trip {
-  errand = @person.errands[@errands_done]
+  errand = @errand()
   Trip { tenant: @person.tenant, purpose: errand.purpose, to: errand.to, outcome }
 }

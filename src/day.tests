@@ -2,6 +2,7 @@ import random
 import ./audit { audit_rides }
 import ./lease { Lease, RentRoll }
 import ./people { Errand, plan_day }
+import ./plain_routes
 import ./sample { SampleTower, Upstairs, every_floor, sample_height, tower_of }
 import ./shaft { Model, Shaft, Stops }
 import ./tenant { FloorCount, Tenant, Trade }
@@ -28,6 +29,24 @@ test "someone with no way up makes no other trip" {
 }
 
 test "an empty tower has a day with no trips" { expect play(Tower(3), []).is_empty() }
+
+test "forty people who set off together each see those before them in the queues" {
+  upper: (Model, Stops) = (:local, [16, 17, 18, 19, 20])
+  lower = (Model.local, every_floor(4))
+  tower = tower_of(
+    20,
+    [lower, lower, (:express, [0, 16]), upper, upper, (:local, [0, 17, 18, 19, 20])],
+    [16],
+  )
+  people = List.filled(40, commuter(20, 8h))
+  trips = play(tower, people).filter(trip => trip.purpose == :arriving)
+  first_rides = all_rides(trips).filter(ride => ride.call.from == ground)
+  expect first_rides
+      .sorted_by(ride => ride.call.person)
+      .map(ride => (Int(ride.shaft), Int(ride.call.to)))
+    == List.filled(24, (2, 16)) + List.filled(12, (5, 20)) + List.filled(4, (2, 16))
+  check_day(tower, people)
+}
 
 // Floods the tower from the ground.
 fn floors_with_a_way(tower: Tower) -> Set<Floor> {
@@ -89,6 +108,7 @@ test "so does everyone in a full, tall tower with many cars and lobbies" (seed: 
 fn check_day(tower: Tower, people: [Person]) {
   trips = play(tower, people)
   audit_rides(tower, all_rides(trips))
+  check_choices(tower, trips)
 
   var made = List.filled(people.size, List<Trip>()), turned_away = List<(Floor, Floor)>()
   for trip in trips {
@@ -106,7 +126,38 @@ fn check_day(tower: Tower, people: [Person]) {
   }
 }
 
-// Checks that a person's rides join up into the day that they planned, by the best routes.
+// Works out from the record alone who was waiting as each trip began, and checks that it went the
+// best way for those queues.
+fn check_choices(tower: Tower, trips: [Trip]) {
+  // At each moment, people call in turn, the cars act, and then anyone who has only just got out
+  // calls in turn.
+  got_out = Set.of(all_rides(trips).map(ride => (ride.call.person, ride.arrived_at)))
+  var calls = List<((Duration, Bool, Size), Ride, Rides)>()
+  for trip in trips {
+    :made(rides) = trip.outcome else continue
+    for ride in rides {
+      Call { person, made_at, .. } = ride.call
+      calls.push(((made_at, got_out.has((person, made_at)), person), ride, rides))
+    }
+  }
+
+  var waiting = List<Ride>()
+  for ((now, cars_have_acted, _), ride, rides) in calls.sorted_by(call => call.0) {
+    waiting.retain(
+      each => each.boarded_at > now or (each.boarded_at == now and not cars_have_acted)
+    )
+    if ride == rides[0] {
+      exits = rides.map(each => each.call.to)
+      queues = waiting.map(each => each.call)
+      best = plain_routes.by_car(tower, queues, ride.call.from, exits[exits.size - 1])
+      expect best?.exits == exits
+    }
+
+    waiting.push(ride)
+  }
+}
+
+// Checks that a person's rides join up into the day that they planned.
 fn follow(tower: Tower, index: Size, person: Person, trips: [Trip]) {
   expect trips.size == person.errands.size
   var floor = ground, time = 0s
@@ -116,7 +167,6 @@ fn follow(tower: Tower, index: Size, person: Person, trips: [Trip]) {
     :made(rides) = trip.outcome else panic("only trips that were made are followed")
     expect rides[0].call.made_at == max(errand.not_before, time + errand.stay)
     expect trip.to == errand.to
-    expect routes.find(tower, floor, errand.to) == rides.map(ride => ride.call.to)
     for ride in rides {
       expect ride.call.person == index and ride.call.from == floor and ride.call.made_at >= time
       floor = ride.call.to

@@ -1,89 +1,68 @@
 // How people find their way from one floor to another.
+import ./landing { Landing, nobody_waiting }
+import ./reckoning { ride_seconds, rides_from }
 import ./shaft { Floor, ground }
 import ./tower { Tower }
 
-// Returns the floors where a person gets out of a car, ending with `to`, or none if there's no way.
-// People take the fewest rides, and of such ways the one that passes the fewest floors.
-pub fn find(tower: Tower, from: Floor, to: Floor) -> List<Floor>? {
+// What a change of cars counts as, which is more than it takes.
+pub const change_seconds = 20
+
+// `exits` are the floors where a person gets out of a car, and `seconds` is what they reckon on.
+pub data Route { exits: List<Floor>, seconds: Size }
+
+// Returns the way by car that reckons quickest with these queues, or none if there's no way.
+pub fn find(tower: Tower, landings: [Landing], from: Floor, to: Floor) -> Route? {
   require from != to
-  claim if result is some(exits) {
-    is_route(tower, from, exits, to) and is_within(tower, from, to, exits.size)
+  claim if result is some(route) {
+    is_route(tower, from, route.exits, to)
+      and route.seconds == reckon(tower, landings, from, route.exits)
   }
 
-  // If there's any way at all, one is found, and it has no more rides than that.
-  claim every rides: Size {
-    if is_within(tower, from, to, rides) { result is some(exits) and exits.size <= rides }
+  // If there's any way at all, one is found, and it's no slower than that.
+  claim every exits: List<Floor> {
+    if is_route(tower, from, exits, to) {
+      result is some(route) and route.seconds <= reckon(tower, landings, from, exits)
+    }
   }
 
-  var unreached = ([to, ground] + tower.lobbies).filter(floor => floor != from)
-  var ways: List<Way> = [Way { end: from, exits: [], distance: 0 }]
-  spec var taken = 0
+  // This is Dijkstra's search. `best` has the best route so far to each floor, and `open` has the
+  // floors whose onward rides are yet to be tried.
+  places = [to, ground] + tower.lobbies
+  var best: List<Route?> = List.filled(tower.height + 1, none), open: List<Floor> = [from]
+  best[from] = Route { exits: [], seconds: 0 }
+  while open.find_min_by(floor => route_to(best, floor).seconds) is some(index) {
+    floor = open.swap_remove(index)
+    route = copy route_to(best, floor)
+    if floor == to { return route }
 
-  // Each time around, the ways are one ride longer.
-  while not ways.is_empty() {
-    invariant every floor in unreached { floor == to or can_change_on(tower, floor) }
-    invariant every way in ways { can_go_on(tower, from, way) and way.exits.size == taken }
-    invariant every way in ways { is_within(tower, from, way.end, taken) }
-    invariant taken >= 0 and unreached.has(to) and not unreached.has(from)
-    invariant every floor in unreached { not is_within(tower, from, floor, taken) }
-    invariant is_frontier(tower, from, ways, unreached)
+    rides = rides_from(tower, floor, landings[floor])
+    for next in places {
+      ride = rides[next] else continue
+      seconds = route.seconds + ride + if floor == from { 0 } else { change_seconds }
+      if best[next] is some(rival) and rival.rank() <= (seconds, route.exits.size + 1, floor) {
+        continue
+      }
 
-    spec shorter = ways
-    ways = unreached.filter_map(floor => shortest_extension(tower, ways, floor))
-    prove every floor in unreached {
-      if shorter.any(way => has_car(tower, way.end, floor)) { ways.any(way => way.end == floor) }
+      best[next] = Route { exits: route.exits + [next], seconds }
+      open.push_unique(next)
     }
-
-    prove every floor in unreached {
-      if is_within(tower, from, floor, taken + 1) { ways.any(way => way.end == floor) }
-    }
-
-    prove every rides: Size {
-      if rides <= taken { not is_within(tower, from, to, rides) }
-    }
-
-    spec taken += 1
-    if ways.first_where(way => way.end == to) is some(way) { return way.exits }
-    unreached.retain(floor => ways.all(way => way.end != floor))
-  }
-
-  prove every rides: Size { not is_within(tower, from, to, rides) } by {
-    stays_unreached(tower, from, unreached, rides)
   }
 
   none
 }
 
+fn route_to(best: [Route?], floor: Floor) -> read Route {
+  best[floor] else panic("an open floor has been reached")
+}
+
+// The least rank wins, so ties go to the fewest rides and then to the lower last change. The
+// changes before that were settled in the same way, when the route to the last one was chosen.
+fn Route.rank(self) -> (Int, Int, Floor) {
+  (@seconds, @exits.size, if @exits.size > 1 { @exits[@exits.size - 2] } else { ground })
+}
+
 pub spec fn has_way(tower: Tower, from: Floor, to: Floor) -> Bool {
-  any rides: Size { is_within(tower, from, to, rides) }
-}
-
-// Says whether a person could get there in this many rides or fewer.
-pub spec fn is_within(tower: Tower, from: Floor, to: Floor, rides: Int) -> Bool {
-  if rides <= 0 { return from == to }
-  is_within(tower, from, to, rides - 1) or any via: Floor {
-    (via == from or can_change_on(tower, via))
-      and has_car(tower, via, to)
-      and is_within(tower, from, via, rides - 1)
-  }
-}
-
-// Any ride from a floor that has been reached to one that hasn't begins at the end of a way.
-spec fn is_frontier(tower: Tower, from: Floor, ways: [Way], unreached: [Floor]) -> Bool {
-  every via: Floor {
-    every floor in unreached {
-      if (via == from or can_change_on(tower, via)) and has_car(tower, via, floor) {
-        unreached.has(via) or ways.any(way => way.end == via)
-      }
-    }
-  }
-}
-
-proof fn stays_unreached(tower: Tower, from: Floor, unreached: [Floor], rides: Int) {
-  require not unreached.has(from) and is_frontier(tower, from, [], unreached)
-  claim every floor in unreached { not is_within(tower, from, floor, rides) }
-
-  if rides > 0 { stays_unreached(tower, from, unreached, rides - 1) }
+  from == to or any exits: List<Floor> { is_route(tower, from, exits, to) }
 }
 
 // Each ride is in a car that stops at both its ends, and each change is on a floor that allows one.
@@ -102,43 +81,29 @@ spec fn has_car(tower: Tower, from: Floor, to: Floor) -> Bool {
 
 spec fn can_change_on(tower: Tower, floor: Floor) -> Bool { floor == 0 or tower.lobbies.has(floor) }
 
-spec fn can_go_on(tower: Tower, from: Floor, way: Way) -> Bool {
-  if way.exits.size == 0 { return way.end == from }
-  is_route(tower, from, way.exits, way.end) and can_change_on(tower, way.end)
+// A route counts as its rides, each by the queue where it begins, and 20 seconds for each change.
+pub spec fn reckon(tower: Tower, landings: [Landing], from: Floor, exits: [Floor]) -> Int {
+  to = exits.last() else return 0
+  earlier = exits[..exits.size - 1]
+  start = earlier.last() else from
+  landing = landings.get(start) else return 0
+  ride = ride_seconds(tower, landing.queue, start, to) else return 0
+  if earlier.size == 0 { ride } else { reckon(tower, landings, from, earlier) + 20 + ride }
 }
 
 pub fn is_reachable(tower: Tower, floor: Floor) -> Bool {
   claim result == has_way(tower, ground, floor)
 
-  floor == ground or find(tower, ground, floor) is not none
+  floor == ground or find(tower, nobody_waiting(tower), ground, floor) is not none
 }
 
 // Returns how many floors a person rides to get there, or none if there's no way.
 pub fn floors_between(tower: Tower, from: Floor, to: Floor) -> Int? {
   var at = from, floors = 0
-  for exit in try find(tower, from, to) {
+  for exit in (try find(tower, nobody_waiting(tower), from, to)).exits {
     floors += (exit - at).abs()
     at = exit
   }
 
   floors
-}
-
-type Way { end: Floor, exits: List<Floor>, distance: Int }
-
-fn shortest_extension(tower: Tower, ways: [Way], floor: Floor) -> Way? {
-  claim if result is some(longer) {
-    longer.end == floor and any way in ways {
-      has_car(tower, way.end, floor) and longer.exits == way.exits + [floor]
-    }
-  }
-
-  ways
-    .filter(way => tower.shafts.any(shaft => shaft.joins(way.end, floor)))
-    .map(way => way.extended(floor))
-    .min_by(way => way.distance)
-}
-
-fn Way.extended(self, floor: Floor) -> Way {
-  Way { end: floor, exits: @exits + [floor], distance: @distance + (floor - @end).abs() }
 }
