@@ -3,6 +3,7 @@ import ./car { Call }
 import ./dispatch { Dispatcher, Ride }
 import ./landing { Landing }
 import ./people { Errand, Person, Purpose }
+import ./reckoning { Reckoner }
 import ./routes
 import ./shaft { Floor, ground }
 import ./tower { Tower }
@@ -38,7 +39,12 @@ pub fn play(tower: Tower, people: [Person]) -> List<Trip> {
   // Anyone who has no way to the floor that they came for is recorded as turned away.
   claim every person in people { gets_in_or_is_recorded(person, tower, result) }
 
-  var day = Day { tower, travelers: people.map(person => Traveler { person }) }
+  var day = Day {
+    tower,
+    reckoner: Reckoner(tower),
+    travelers: people.map(person => Traveler { person }),
+  }
+
   var dispatcher = Dispatcher(tower), now = 0s
   for index in 0..people.size {
     invariant every person in people[..index] { gets_in_or_is_recorded(person, tower, day.trips) }
@@ -100,6 +106,7 @@ type Traveler {
 
 type Day {
   tower: Tower,
+  reckoner: Reckoner,
   travelers: List<Traveler>,
   turns: Heap<Turn> = Heap(),  // those that are still to come
   is_reachable: Map<Floor, Bool> = Map(),
@@ -113,6 +120,7 @@ type Day {
       ride.call.person == index and dispatch.is_possible(ride, @tower.shafts)
     }
   }
+  claim @reckoner.tower == @tower
   // No route is remembered that isn't there.
   claim every floor, known in @is_reachable { known == routes.has_way(@tower, ground, floor) }
 
@@ -147,7 +155,7 @@ fn Day.take_turn(edit self, turn: Turn, landings: [Landing]) -> Call {
 
   edit traveler = @travelers[turn.person]
   if traveler.exits.is_empty() {
-    route = routes.find(@tower, landings, traveler.floor, traveler.errand().to)
+    route = routes.find(edit @reckoner, landings, traveler.floor, traveler.errand().to)
       else panic("someone who got in plans only trips that have a way")
     traveler.exits = route.exits
   }

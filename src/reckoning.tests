@@ -10,6 +10,11 @@ fn crowded(from: Floor, crowds: [(Size, Floor)]) -> Landing {
   landing
 }
 
+fn rides_from(tower: Tower, from: Floor, landing: Landing) -> List<Size?> {
+  var reckoner = Reckoner(tower)
+  reckoner.rides_from(from, landing)
+}
+
 test "a ride counts as its run and a share of a sweep, rounded down only at the end" {
   tower = tower_of(5, [(:local, [0, 1, 2, 3, 5]), (:local, [0, 2, 5]), (:local, [1, 2, 4])])
   expect rides_from(tower, 0, Landing())[1..] == [15, 11, 18, none, 15]
@@ -27,4 +32,11 @@ test "cars of different kinds share the wait, and the ride counts as the best of
   expect rides_from(tower, 0, Landing())[4] == 13
   expect rides_from(tower, 0, crowded(0, [(23, 4)]))[4] == 16
   expect rides_from(tower, 0, crowded(0, [(12, 2), (24, 20)]))[4] == 22
+}
+
+test "what's remembered follows the queue, even when its length stays the same" {
+  var reckoner = Reckoner(tower_of(4, [(:local, [0, 2, 4])]))
+  for (to, seconds) in [(4, 33), (4, 33), (0, 15), (4, 33)] {
+    expect reckoner.rides_from(2, crowded(2, [(12, to)]))[4] == seconds
+  }
 }

@@ -1,6 +1,6 @@
 // How people find their way from one floor to another.
 import ./landing { Landing, nobody_waiting }
-import ./reckoning { ride_seconds, rides_from }
+import ./reckoning { Reckoner, ride_seconds }
 import ./shaft { Floor, ground }
 import ./tower { Tower }
 
@@ -11,34 +11,27 @@ pub const change_seconds = 20
 pub data Route { exits: List<Floor>, seconds: Size }
 
 // Returns the way by car that reckons quickest with these queues, or none if there's no way.
-pub fn find(tower: Tower, landings: [Landing], from: Floor, to: Floor) -> Route? {
+pub fn find(edit reckoner: Reckoner, landings: [Landing], from: Floor, to: Floor) -> Route? {
   require from != to
-  claim if result is some(route) {
-    is_route(tower, from, route.exits, to)
-      and route.seconds == reckon(tower, landings, from, route.exits)
-  }
-
-  // If there's any way at all, one is found, and it's no slower than that.
-  claim every exits: List<Floor> {
-    if is_route(tower, from, exits, to) {
-      result is some(route) and route.seconds <= reckon(tower, landings, from, exits)
-    }
-  }
+  claim reckoner.tower == old reckoner.tower
+  claim (result is not none) == has_way(reckoner.tower, from, to)
+  claim if result is some(route) { is_quickest(reckoner.tower, landings, from, to, route) }
 
   // This is Dijkstra's search. `best` has the best route so far to each floor, and `open` has the
-  // floors whose onward rides are yet to be tried.
-  places = [to, ground] + tower.lobbies
-  var best: List<Route?> = List.filled(tower.height + 1, none), open: List<Floor> = [from]
+  // floors whose onward rides are yet to be tried. A route that stops short of `to` already counts
+  // the change that it needs, which ends the search sooner.
+  places = [to, ground] + reckoner.tower.lobbies
+  var best: List<Route?> = List.filled(reckoner.tower.height + 1, none), open: List<Floor> = [from]
   best[from] = Route { exits: [], seconds: 0 }
   while open.find_min_by(floor => route_to(best, floor).seconds) is some(index) {
     floor = open.swap_remove(index)
     route = copy route_to(best, floor)
     if floor == to { return route }
 
-    rides = rides_from(tower, floor, landings[floor])
+    rides = reckoner.rides_from(floor, landings[floor])
     for next in places {
       ride = rides[next] else continue
-      seconds = route.seconds + ride + if floor == from { 0 } else { change_seconds }
+      seconds = route.seconds + ride + if next == to { 0 } else { change_seconds }
       if best[next] is some(rival) and rival.rank() <= (seconds, route.exits.size + 1, floor) {
         continue
       }
@@ -59,6 +52,21 @@ fn route_to(best: [Route?], floor: Floor) -> read Route {
 // changes before that were settled in the same way, when the route to the last one was chosen.
 fn Route.rank(self) -> (Int, Int, Floor) {
   (@seconds, @exits.size, if @exits.size > 1 { @exits[@exits.size - 2] } else { ground })
+}
+
+// The route is a real one, its time is reckoned rightly, and no other reckons quicker.
+pub spec fn is_quickest(
+  tower: Tower,
+  landings: [Landing],
+  from: Floor,
+  to: Floor,
+  route: Route,
+) -> Bool {
+  is_route(tower, from, route.exits, to)
+    and route.seconds == reckon(tower, landings, from, route.exits)
+    and every exits: List<Floor> {
+      if is_route(tower, from, exits, to) { route.seconds <= reckon(tower, landings, from, exits) }
+    }
 }
 
 pub spec fn has_way(tower: Tower, from: Floor, to: Floor) -> Bool {
@@ -91,16 +99,24 @@ pub spec fn reckon(tower: Tower, landings: [Landing], from: Floor, exits: [Floor
   if earlier.size == 0 { ride } else { reckon(tower, landings, from, earlier) + 20 + ride }
 }
 
+pub fn with_nobody_waiting(tower: Tower, from: Floor, to: Floor) -> Route? {
+  require from != to
+  claim (result is not none) == has_way(tower, from, to)
+
+  var reckoner = Reckoner(tower)
+  find(edit reckoner, nobody_waiting(tower), from, to)
+}
+
 pub fn is_reachable(tower: Tower, floor: Floor) -> Bool {
   claim result == has_way(tower, ground, floor)
 
-  floor == ground or find(tower, nobody_waiting(tower), ground, floor) is not none
+  floor == ground or with_nobody_waiting(tower, ground, floor) is not none
 }
 
 // Returns how many floors a person rides to get there, or none if there's no way.
 pub fn floors_between(tower: Tower, from: Floor, to: Floor) -> Int? {
   var at = from, floors = 0
-  for exit in (try find(tower, nobody_waiting(tower), from, to)).exits {
+  for exit in (try with_nobody_waiting(tower, from, to)).exits {
     floors += (exit - at).abs()
     at = exit
   }
