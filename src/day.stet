@@ -12,28 +12,35 @@ import ./tower { Tower }
 const change_time = 5s
 
 pub type Rides = List<Ride> where it.size >= 1
-pub type Outcome = made(Rides) | no_way
+pub data Walk { person: Size, from: Floor, began_at: Duration, arrived_at: Duration }
+pub type Outcome = rode(Rides) | walked(Walk) | no_way
 
 // `tenant` is the floor that the lease begins on.
 pub data Trip { tenant: Floor, purpose: Purpose, to: Floor, outcome: Outcome }
 
-// Returns the time from pressing the first button to stepping out of the last car.
-pub fn door_to_door(rides: Rides) -> Duration {
-  rides[rides.size - 1].arrived_at - rides[0].call.made_at
+// Returns the time from setting off to reaching the floor, or none if the trip wasn't made.
+pub fn Trip.door_to_door(self) -> Duration? {
+  match @outcome {
+    :rode(rides) => rides[rides.size - 1].arrived_at - rides[0].call.made_at
+    :walked(walk) => walk.arrived_at - walk.began_at
+    :no_way => none
+  }
 }
 
 pub fn all_rides(trips: [Trip]) -> List<Ride> {
   var all = List<Ride>()
   for trip in trips {
-    if trip.outcome is :made(rides) { all.extend(rides) }
+    if trip.outcome is :rode(rides) { all.extend(rides) }
   }
 
   all
 }
 
-// Returns the trips in the order that they ended. The day goes on until everyone is home.
+// Returns the trips in the order that they ended, or for a walk, began. The day goes on until
+// everyone is home.
 pub fn play(tower: Tower, people: [Person]) -> List<Trip> {
-  // Every ride was in a car that serves both its ends, and is filed under its rider's own tenant.
+  // Every ride was in a car that serves both its ends, and every trip is filed under the tenant
+  // whose person made it.
   claim every trip in result { is_true_record(trip, tower, people) }
 
   // Anyone who has no way to the floor that they came for is recorded as turned away.
@@ -59,7 +66,7 @@ pub fn play(tower: Tower, people: [Person]) -> List<Trip> {
     now = next
     while day.turns.peek()?.time == now {
       turn = day.turns.pop(is_sooner) else panic("a turn was just seen")
-      dispatcher.add_call(day.take_turn(turn, dispatcher.landings))
+      if day.take_turn(turn, dispatcher.landings) is some(call) { dispatcher.add_call(call) }
     }
 
     for ride in dispatcher.advance(now) { day.end_ride(ride) }
@@ -73,11 +80,14 @@ pub fn play(tower: Tower, people: [Person]) -> List<Trip> {
 }
 
 pub spec fn is_true_record(trip: Trip, tower: Tower, people: [Person]) -> Bool {
-  :made(rides) = trip.outcome else return true
-  every ride in rides {
-    dispatch.is_possible(ride, tower.shafts)
-      and ride.call.person < people.size
-      and people[ride.call.person].tenant == trip.tenant
+  match trip.outcome {
+    :rode(rides) => every ride in rides {
+      dispatch.is_possible(ride, tower.shafts)
+        and ride.call.person < people.size
+        and people[ride.call.person].tenant == trip.tenant
+    }
+    :walked(walk) => walk.person < people.size and people[walk.person].tenant == trip.tenant
+    :no_way => true
   }
 }
 
@@ -148,19 +158,32 @@ fn Day.await_errand(edit self, index: Size, arrived_at: Duration) {
   @turns.push(Turn { time, person: index }, is_sooner)
 }
 
-// A person chooses their way as they set off, and keeps to it.
-fn Day.take_turn(edit self, turn: Turn, landings: [Landing]) -> Call {
+// Returns the call that the person makes, or none if they walk.
+fn Day.take_turn(edit self, turn: Turn, landings: [Landing]) -> Call? {
   claim @tower == old @tower and @people() == (old self).people()
   claim (old @trips).is_prefix_of(@trips)
 
-  edit traveler = @travelers[turn.person]
+  Turn { time, person } = turn
+  edit traveler = @travelers[person]
+  from = traveler.floor
+
+  // They choose their way as they set off, and keep to it.
   if traveler.exits.is_empty() {
-    route = routes.find(edit @reckoner, landings, traveler.floor, traveler.errand().to)
+    errand = traveler.errand()
+    route = routes.choose(edit @reckoner, landings, errand.purpose.role, from, errand.to)
       else panic("someone who got in plans only trips that have a way")
+    if route.is_walk() {
+      // Nothing can hold up a walk, so it's settled at once.
+      arrived_at = time + 1s * route.seconds
+      traveler.floor = errand.to
+      @end_trip(person, :walked(Walk { person, from, began_at: time, arrived_at }), arrived_at)
+      return none
+    }
+
     traveler.exits = route.exits
   }
 
-  Call { person: turn.person, from: traveler.floor, to: traveler.exits[0], made_at: turn.time }
+  Call { person, from, to: traveler.exits[0], made_at: time }
 }
 
 fn Day.end_ride(edit self, ride: Ride) {
@@ -177,10 +200,14 @@ fn Day.end_ride(edit self, ride: Ride) {
     return
   }
 
-  @trips.push(traveler.trip(:made(traveler.rides)))
-  traveler.rides.clear()
-  traveler.errands_done += 1
-  @await_errand(index, ride.arrived_at)
+  rides = replace(edit traveler.rides, [])
+  @end_trip(index, :rode(rides), ride.arrived_at)
+}
+
+fn Day.end_trip(edit self, index: Size, take outcome: Outcome, arrived_at: Duration) {
+  @trips.push(@travelers[index].trip(outcome))
+  @travelers[index].errands_done += 1
+  @await_errand(index, arrived_at)
 }
 
 fn Traveler.errand(self) -> Errand { @person.errands[@errands_done] }

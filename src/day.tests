@@ -15,9 +15,9 @@ fn commuter(floor: Floor, stay: Duration) -> Person {
 test "a trip by a transfer lobby is timed from the first button to the last door" {
   tower = tower_of(12, [(:express, [0, 10]), (:local, [10, 12])], [10])
   trips = play(tower, [commuter(12, 1h)])
-  :made(rides) = trips[0].outcome else panic("there's a way")
+  :rode(rides) = trips[0].outcome else panic("there's a way")
   expect rides.map(ride => (ride.shaft, ride.call.to)) == [(0, 10), (1, 12)]
-  expect door_to_door(rides) == (3.5s + 11s) + 5s + (4s + 6s)
+  expect trips[0].door_to_door() == (3.5s + 11s) + 5s + (4s + 6s)
 
   // The stay begins when they really arrive.
   expect all_rides(trips)[2].call.made_at == rides[1].arrived_at + 1h
@@ -46,6 +46,27 @@ test "forty people who set off together each see those before them in the queues
       .map(ride => (Int(ride.shaft), Int(ride.call.to)))
     == List.filled(24, (2, 16)) + List.filled(12, (5, 20)) + List.filled(4, (2, 16))
   check_day(tower, people)
+}
+
+test "staff walk once there's a whole load ahead of them, and a visitor rides all the same" {
+  tower = tower_of(4, [(:local, every_floor(4))])
+  visits = commuter(1, 1h).errands.map(errand => Errand { ..errand, purpose: :visiting })
+  people = List.filled(14, commuter(1, 8h)) + [Person { tenant: 1, errands: visits }]
+  trips = play(tower, people).filter(trip => trip.to == 1).sorted_by(trip => start_of(trip).0)
+  expect trips.map(trip => trip.outcome is :walked(_))
+    == List.filled(12, false) + [true, true, false]
+  for person in [12, 13] {
+    expect trips[person].outcome
+      == :walked(Walk { person, from: 0, began_at: 9h, arrived_at: 9h + 15s })
+  }
+
+  check_day(tower, people)
+}
+
+test "the stairs don't lead to a floor that no car serves" {
+  floor: Floor = each(1, 2)
+  expect play(tower_of(3, [(:local, [0, 3])]), [commuter(floor, 1h)]).map(trip => trip.outcome)
+    == [:no_way]
 }
 
 // Floods the tower from the ground.
@@ -113,7 +134,8 @@ fn check_day(tower: Tower, people: [Person]) {
   var made = List.filled(people.size, List<Trip>()), turned_away = List<(Floor, Floor)>()
   for trip in trips {
     match trip.outcome {
-      :made(rides) => made[rides[0].call.person].push(trip)
+      :rode(rides) => made[rides[0].call.person].push(trip)
+      :walked(walk) => made[walk.person].push(trip)
       :no_way => turned_away.push((trip.tenant, trip.to))
     }
   }
@@ -122,52 +144,79 @@ fn check_day(tower: Tower, people: [Person]) {
   shut_out = people.filter(person => not reachable.has(person.errands[0].to))
   expect turned_away == shut_out.map(person => (person.tenant, person.errands[0].to))
   for index, person in people {
-    if reachable.has(person.errands[0].to) { follow(tower, index, person, made[index]) }
+    if reachable.has(person.errands[0].to) { follow(index, person, made[index]) }
   }
 }
+
+// Returns who set off on a trip, from where and when.
+fn start_of(trip: Trip) -> (Size, Floor, Duration) {
+  match trip.outcome {
+    :rode(rides) => (rides[0].call.person, rides[0].call.from, rides[0].call.made_at)
+    :walked(walk) => (walk.person, walk.from, walk.began_at)
+    :no_way => panic("the trip was made")
+  }
+}
+
+type Event = sets_off(Trip) | calls(Ride)
 
 // Works out from the record alone who was waiting as each trip began, and checks that it went the
 // best way for those queues.
 fn check_choices(tower: Tower, trips: [Trip]) {
-  // At each moment, people call in turn, the cars act, and then anyone who has only just got out
-  // calls in turn.
-  got_out = Set.of(all_rides(trips).map(ride => (ride.call.person, ride.arrived_at)))
-  var calls = List<((Duration, Bool, Size), Ride, Rides)>()
-  for trip in trips {
-    :made(rides) = trip.outcome else continue
-    for ride in rides {
-      Call { person, made_at, .. } = ride.call
-      calls.push(((made_at, got_out.has((person, made_at)), person), ride, rides))
-    }
+  var events = List<(Duration, Size, Event)>(), got_out = Set<(Duration, Size)>()
+  for trip in trips.filter(each => each.outcome is not :no_way) {
+    (person, _, time) = start_of(trip)
+    events.push((time, person, :sets_off(trip)))
   }
 
-  var waiting = List<Ride>()
-  for ((now, cars_have_acted, _), ride, rides) in calls.sorted_by(call => call.0) {
-    waiting.retain(
-      each => each.boarded_at > now or (each.boarded_at == now and not cars_have_acted)
-    )
-    if ride == rides[0] {
-      exits = rides.map(each => each.call.to)
-      queues = waiting.map(each => each.call)
-      best = plain_routes.by_car(tower, queues, ride.call.from, exits[exits.size - 1])
-      expect best?.exits == exits
-    }
+  for ride in all_rides(trips) {
+    events.push((ride.call.made_at, ride.call.person, :calls(ride)))
+    got_out.add((ride.arrived_at, ride.call.person))
+  }
 
-    waiting.push(ride)
+  // At each moment, people go in turn, the cars act, and then those who have just got out go.
+  events.sort_by(((time, person, _)) => (time, got_out.has((time, person)), person))
+  var waiting = List<Ride>()
+  for (now, person, event) in events {
+    cars_have_acted = got_out.has((now, person))
+    waiting.retain(ride => if cars_have_acted {
+      ride.boarded_at > now
+    } else {
+      ride.boarded_at >= now
+    })
+
+    match event {
+      :calls(ride) => waiting.push(ride)
+      :sets_off(trip) => {
+        queues = waiting.map(ride => ride.call)
+        best = plain_routes.choose(
+          tower,
+          queues,
+          trip.purpose != :visiting,
+          start_of(trip).1,
+          trip.to,
+        ) else panic("the trip had a way")
+        expect best.exits == all_rides([trip]).map(ride => ride.call.to)
+        if best.exits.is_empty() { expect trip.door_to_door() == 1s * best.seconds }
+      }
+    }
   }
 }
 
-// Checks that a person's rides join up into the day that they planned.
-fn follow(tower: Tower, index: Size, person: Person, trips: [Trip]) {
+// Checks that a person's rides and walks join up into the day that they planned.
+fn follow(index: Size, person: Person, trips: [Trip]) {
   expect trips.size == person.errands.size
   var floor = ground, time = 0s
   for i, trip in trips {
     errand = person.errands[i]
     expect (trip.tenant, trip.purpose) == (person.tenant, errand.purpose)
-    :made(rides) = trip.outcome else panic("only trips that were made are followed")
-    expect rides[0].call.made_at == max(errand.not_before, time + errand.stay)
+    expect start_of(trip) == (index, floor, max(errand.not_before, time + errand.stay))
     expect trip.to == errand.to
-    for ride in rides {
+    if trip.outcome is :walked(walk) {
+      floor = trip.to
+      time = walk.arrived_at
+    }
+
+    for ride in all_rides([trip]) {
       expect ride.call.person == index and ride.call.from == floor and ride.call.made_at >= time
       floor = ride.call.to
       time = ride.arrived_at
@@ -194,7 +243,7 @@ test "a ride to a canteen is always shorter than the same person's ride to the s
 
   var to_canteen = Map<Size, Int>()
   for trip in play(tower, plan_day(tower, let_floors(tower, tenants), 1)) {
-    :made(rides) = trip.outcome else continue
+    :rode(rides) = trip.outcome else continue
     call = rides[0].call
     if trip.purpose == :lunch and call.from == trip.tenant and trip.to != ground {
       to_canteen[call.person] = floors_ridden(rides)

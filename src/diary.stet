@@ -1,6 +1,7 @@
 // Shows one tenant's trips, so that the player can see what it's judging.
 import unicode
-import ./day { Rides, Trip, door_to_door }
+import ./day { Rides, Trip }
+import ./dispatch { Ride }
 import ./people { Purpose }
 import ./report
 import ./shaft { Floor, floor_name }
@@ -20,20 +21,21 @@ pub fn write(statement: Statement, floor: Floor) -> Text {
     text.add("{account.experience.turned_away} of its people had no way to get upstairs.\n")
   }
 
-  slowest = rides_of(own).max_by(rides => door_to_door(rides)) else return text
+  made = own.filter(trip => trip.outcome is not :no_way)
+  slowest = made.max_by(trip => time_taken(trip)) else return text
   var rows: List<List<Text>> = [["", "Trips", "Slow", "Avg wait", "Door to door"]]
   for purpose in Purpose.all {
-    trips = own.filter(trip => trip.purpose == purpose)
-    made = rides_of(trips)
-    if made.is_empty() { continue }
+    trips = made.filter(trip => trip.purpose == purpose)
+    if trips.is_empty() { continue }
 
-    waits = made.map(rides => Duration.from_ms(rides.sum(ride => ride.wait().ms())))
+    by_car = rides_of(trips)
+    waits = by_car.map(rides => Duration.from_ms(rides.sum(ride => ride.wait().ms())))
     rows.push([
       purpose.title,
-      "{made.size}",
+      "{trips.size}",
       report.slow_share(verdict.experience_of(lease, trips)),
-      times.span(times.mean(waits)),
-      times.span(times.mean(made.map(rides => door_to_door(rides)))),
+      if waits.is_empty() { "-" } else { times.span(times.mean(waits)) },
+      times.span(times.mean(trips.map(trip => time_taken(trip)))),
     ])
   }
 
@@ -42,20 +44,28 @@ pub fn write(statement: Statement, floor: Floor) -> Text {
     + story(statement.tower, slowest)
 }
 
+fn time_taken(trip: Trip) -> Duration { trip.door_to_door() else panic("the trip was made") }
+
 fn rides_of(trips: [Trip]) -> List<Rides> {
-  trips.filter_map(trip => if trip.outcome is :made(rides) { some(rides) } else { none })
+  trips.filter_map(trip => if trip.outcome is :rode(rides) { some(rides) } else { none })
 }
 
-fn story(tower: Tower, rides: Rides) -> Text {
-  start = times.clock(rides[0].call.made_at)
-  var text = "The slowest began at {start}, and took {times.span(door_to_door(rides))}:\n"
-  for ride in rides {
-    shaft = tower.shafts.first_where(each => each.number == ride.shaft)
-      else panic("rides are in this tower")
-    aboard = times.span(ride.arrived_at - ride.boarded_at)
-    text.add("  waited {times.span(ride.wait())} on {floor_name(ride.call.from)}, ")
-    text.add("rode {shaft.name()} to {floor_name(ride.call.to)} in {aboard}\n")
+fn story(tower: Tower, trip: Trip) -> Text {
+  took = times.span(time_taken(trip))
+  (start, legs) = match trip.outcome {
+    :rode(rides) => (rides[0].call.made_at, rides.map(ride => leg(tower, ride)).join(""))
+    :walked(walk) =>
+      (walk.began_at, "  walked from {floor_name(walk.from)} to {floor_name(trip.to)} in {took}\n")
+    :no_way => panic("the trip was made")
   }
 
-  text
+  "The slowest began at {times.clock(start)}, and took {took}:\n{legs}"
+}
+
+fn leg(tower: Tower, ride: Ride) -> Text {
+  shaft = tower.shafts.first_where(each => each.number == ride.shaft)
+    else panic("rides are in this tower")
+  aboard = times.span(ride.arrived_at - ride.boarded_at)
+  "  waited {times.span(ride.wait())} on {floor_name(ride.call.from)}, "
+    + "rode {shaft.name()} to {floor_name(ride.call.to)} in {aboard}\n"
 }

@@ -1,6 +1,6 @@
 import ./day { Trip }
 import ./plain_game { PlainGame, any_order }
-import ./sample { roll_of }
+import ./sample { every_floor, roll_of }
 import ./tenant { Trade }
 
 fn new_game(last_year: Years = 20) -> Game { Game(1, last_year) }
@@ -86,20 +86,21 @@ test "a tenant who is cut off pays nothing, leaves and costs a star" {
 }
 
 test "one car can't cope with four floors of telesales, but three can" {
-  crowded = game_with([(1, :calls), (2, :calls), (3, :calls), (4, :calls)])
+  var crowded = new_game().after(:build(1)).after(:serve(["A"], every_floor(5)))
+  crowded.roll = roll_of(crowded.tower, [(1, :calls), (3, :calls), (4, :calls), (5, :calls)])
   var game = copy crowded
 
+  // Only those on floor 1 can walk past the queue.
   verdicts = game.close_year().accounts.map(account => account.verdict)
-  expect verdicts == [:disgusted, :disgusted, :grumbling, :disgusted]
-  expect game.roll.leases.map(lease => (lease.floor, lease.is_grumbling)) == [(3, true)]
+  expect verdicts == [:content, :disgusted, :grumbling, :disgusted]
+  expect game.roll.leases.map(lease => (lease.floor, lease.is_grumbling)) == [(1, false), (4, true)]
   expect game.reputation == 1
 
-  // With the car to itself, the one that stayed forgives.
+  // With the car nearly to itself, the one that grumbled forgives.
   _ = game.close_year()
-  expect game.roll.leases.map(lease => lease.is_grumbling) == [false]
+  expect game.roll.leases.map(lease => lease.is_grumbling) == [false, false]
 
-  game =
-    crowded.after(:add_shaft(:local, [0, 1, 2, 3, 4])).after(:add_shaft(:local, [0, 1, 2, 3, 4]))
+  game = crowded.after(:add_shaft(:local, every_floor(5))).after(:add_shaft(:local, every_floor(5)))
   expect game.close_year().accounts.all(account => account.verdict == :content)
 }
 

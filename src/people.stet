@@ -1,17 +1,17 @@
 // Turns each tenant's habits into its people's plans for one day.
 import random { Rng }
 import ./lease { Lease, RentRoll }
-import ./routes
+import ./routes { Role }
 import ./shaft { Floor, ground }
 import ./tenant { Around, Habits }
 import ./tower { Tower }
 
-pub table Purpose | title: Str {
-  arriving        | "coming to work"
-  lunch           | "lunch"
-  meeting         | "meetings"
-  visiting        | "visitors"
-  leaving         | "going home"
+pub table Purpose | title: Str       | role: Role {
+  arriving        | "coming to work" | :staff
+  lunch           | "lunch"          | :staff
+  meeting         | "meetings"       | :staff
+  visiting        | "visitors"       | :visitor
+  leaving         | "going home"     | :staff
 }
 
 // A trip that a person means to make. They set off at `not_before`, or later if they haven't yet

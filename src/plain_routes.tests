@@ -38,8 +38,24 @@ fn ways(tower: Tower, waiting: [Call], from: Floor, to: Floor, changes: [Floor])
   found
 }
 
-pub fn by_car(tower: Tower, waiting: [Call], from: Floor, to: Floor) -> PlainWay? {
+fn by_car(tower: Tower, waiting: [Call], from: Floor, to: Floor) -> PlainWay? {
   changes = ([Floor(0)] + tower.lobbies).filter(floor => floor != from and floor != to)
   ways(tower, waiting, from, to, changes)
     .min_by(way => (way.seconds, way.exits.size, way.exits.reversed()))
+}
+
+// A walk has no exits.
+pub fn choose(tower: Tower, waiting: [Call], is_staff: Bool, from: Floor, to: Floor) -> PlainWay? {
+  riding = try by_car(tower, waiting, from, to)
+  if not is_staff { return riding }
+
+  seconds = match to - from {
+    1 => 15
+    2 => 30
+    -1 => 10
+    -2 => 20
+    else => return riding
+  }
+
+  if riding.seconds < seconds { riding } else { PlainWay { exits: [], seconds } }
 }

@@ -4,11 +4,12 @@ import ./sample { roll_of, tower_of, trips_of }
 import ./tenant { Tenant }
 import ./tower { Tower }
 
+// They're visitors, so none of them walks.
 fn crowd(floor: Floor, size: Size) -> List<Person> {
-  up = Errand { purpose: :arriving, to: floor, not_before: 9h }
+  up = Errand { purpose: :visiting, to: floor, not_before: 9h }
   List.filled(size, Person {
     tenant: floor,
-    errands: [up, Errand { purpose: :leaving, to: 0, stay: 1h }],
+    errands: [up, Errand { purpose: :visiting, to: 0, stay: 1h }],
   })
 }
 

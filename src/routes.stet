@@ -7,15 +7,50 @@ import ./tower { Tower }
 // What a change of cars counts as, which is more than it takes.
 pub const change_seconds = 20
 
+// The most floors that anyone walks, and the seconds that each takes.
+pub const longest_walk = 2
+pub const seconds_up = 15
+pub const seconds_down = 10
+
 // `exits` are the floors where a person gets out of a car, and `seconds` is what they reckon on.
 pub data Route { exits: List<Floor>, seconds: Size }
 
-// Returns the way by car that reckons quickest with these queues, or none if there's no way.
-pub fn find(edit reckoner: Reckoner, landings: [Landing], from: Floor, to: Floor) -> Route? {
+pub fn Route.is_walk(self) -> Bool { @exits.is_empty() }
+
+pub type Role = staff | visitor
+
+// Returns the way that a person takes with these queues, or none if there's no way by car.
+pub fn choose(
+  edit reckoner: Reckoner,
+  landings: [Landing],
+  role: Role,
+  from: Floor,
+  to: Floor,
+) -> Route? {
   require from != to
   claim reckoner.tower == old reckoner.tower
   claim (result is not none) == has_way(reckoner.tower, from, to)
-  claim if result is some(route) { is_quickest(reckoner.tower, landings, from, to, route) }
+  claim if result is some(route) {
+    is_best_choice(reckoner.tower, landings, role, from, to, route)
+  }
+
+  by_car = try find(edit reckoner, landings, from, to)
+  floors = (to - from).abs()
+  if role == :visitor or floors > longest_walk { return by_car }
+
+  seconds = floors * if to > from { seconds_up } else { seconds_down }
+  if seconds <= by_car.seconds { Route { exits: [], seconds } } else { by_car }
+}
+
+// Returns the way by car that reckons quickest with these queues, or none if there's no way.
+fn find(edit reckoner: Reckoner, landings: [Landing], from: Floor, to: Floor) -> Route? {
+  require from != to
+  claim reckoner.tower == old reckoner.tower
+  claim (result is not none) == has_way(reckoner.tower, from, to)
+  claim if result is some(route) {
+    is_by_car(reckoner.tower, landings, from, to, route)
+      and no_ride_beats(reckoner.tower, landings, from, to, route.seconds)
+  }
 
   // This is Dijkstra's search. `best` has the best route so far to each floor, and `open` has the
   // floors whose onward rides are yet to be tried. A route that stops short of `to` already counts
@@ -54,19 +89,41 @@ fn Route.rank(self) -> (Int, Int, Floor) {
   (@seconds, @exits.size, if @exits.size > 1 { @exits[@exits.size - 2] } else { ground })
 }
 
-// The route is a real one, its time is reckoned rightly, and no other reckons quicker.
-pub spec fn is_quickest(
+// The way is open to this person, and no other that's open to them reckons quicker. A walk wins a
+// tie. The figures are written out again, so that a slip in those above can't change them too.
+pub spec fn is_best_choice(
   tower: Tower,
   landings: [Landing],
+  role: Role,
   from: Floor,
   to: Floor,
   route: Route,
 ) -> Bool {
+  can_walk = role == :staff and from - 2 <= to <= from + 2
+  on_foot = if to > from { 15 * (to - from) } else { 10 * (from - to) }
+  no_ride_beats(tower, landings, from, to, route.seconds)
+    and if route.exits.size == 0 {
+      can_walk and route.seconds == on_foot
+    } else {
+      is_by_car(tower, landings, from, to, route) and (not can_walk or route.seconds < on_foot)
+    }
+}
+
+spec fn is_by_car(tower: Tower, landings: [Landing], from: Floor, to: Floor, route: Route) -> Bool {
   is_route(tower, from, route.exits, to)
     and route.seconds == reckon(tower, landings, from, route.exits)
-    and every exits: List<Floor> {
-      if is_route(tower, from, exits, to) { route.seconds <= reckon(tower, landings, from, exits) }
-    }
+}
+
+spec fn no_ride_beats(
+  tower: Tower,
+  landings: [Landing],
+  from: Floor,
+  to: Floor,
+  seconds: Int,
+) -> Bool {
+  every exits: List<Floor> {
+    if is_route(tower, from, exits, to) { seconds <= reckon(tower, landings, from, exits) }
+  }
 }
 
 pub spec fn has_way(tower: Tower, from: Floor, to: Floor) -> Bool {
@@ -99,24 +156,24 @@ pub spec fn reckon(tower: Tower, landings: [Landing], from: Floor, exits: [Floor
   if earlier.size == 0 { ride } else { reckon(tower, landings, from, earlier) + 20 + ride }
 }
 
-pub fn with_nobody_waiting(tower: Tower, from: Floor, to: Floor) -> Route? {
+pub fn with_nobody_waiting(tower: Tower, role: Role, from: Floor, to: Floor) -> Route? {
   require from != to
   claim (result is not none) == has_way(tower, from, to)
 
   var reckoner = Reckoner(tower)
-  find(edit reckoner, nobody_waiting(tower), from, to)
+  choose(edit reckoner, nobody_waiting(tower), role, from, to)
 }
 
 pub fn is_reachable(tower: Tower, floor: Floor) -> Bool {
   claim result == has_way(tower, ground, floor)
 
-  floor == ground or with_nobody_waiting(tower, ground, floor) is not none
+  floor == ground or with_nobody_waiting(tower, :visitor, ground, floor) is not none
 }
 
 // Returns how many floors a person rides to get there, or none if there's no way.
 pub fn floors_between(tower: Tower, from: Floor, to: Floor) -> Int? {
   var at = from, floors = 0
-  for exit in (try with_nobody_waiting(tower, from, to)).exits {
+  for exit in (try with_nobody_waiting(tower, :visitor, from, to)).exits {
     floors += (exit - at).abs()
     at = exit
   }

@@ -5,7 +5,7 @@ import ./sample { SampleTower, every_floor, tower_of }
 import ./shaft { Model, Stops }
 
 fn exits_of(tower: Tower, from: Floor, to: Floor) -> List<Floor>? {
-  with_nobody_waiting(tower, from, to)?.exits
+  with_nobody_waiting(tower, :visitor, from, to)?.exits
 }
 
 test "people change cars only at the ground and at transfer lobbies" {
@@ -38,7 +38,7 @@ test "of two ways as quick, the one with fewer rides wins, even if its last chan
   ]
   for shafts in [by_8, by_3] {
     tower = tower_of(25, shafts, [2, 3, 8])
-    expect with_nobody_waiting(tower, 1, 9)?.seconds == 73
+    expect with_nobody_waiting(tower, :visitor, 1, 9)?.seconds == 73
   }
 
   expect exits_of(tower_of(25, by_3 + by_8, [2, 3, 8]), 1, 9) == [8, 9]
@@ -81,9 +81,11 @@ fn compare_with_model(tower: Tower, seed: u32) {
     for to in 0..=tower.height {
       if from == to { continue }
 
-      found = find(edit reckoner, landings, from, to)
-      expect found.map(route => PlainWay { exits: route.exits, seconds: route.seconds })
-        == plain_routes.by_car(tower, waiting, from, to)
+      for role in Role.all {
+        found = choose(edit reckoner, landings, role, from, to)
+        expect found.map(route => PlainWay { exits: route.exits, seconds: route.seconds })
+          == plain_routes.choose(tower, waiting, role == :staff, from, to)
+      }
     }
   }
 }

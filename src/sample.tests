@@ -1,6 +1,6 @@
 // Towers, tenants and trips for tests.
 import ./car { Call }
-import ./day { Trip }
+import ./day { Trip, Walk }
 import ./dispatch { Ride }
 import ./lease { Lease, RentRoll }
 import ./shaft { Floor, Model, Shaft, Stops }
@@ -31,7 +31,12 @@ pub fn roll_of(tower: Tower, tenants: [(Floor, Trade)]) -> RentRoll {
 pub fn trips_of(tenant: Floor, count: Size, time: Duration) -> List<Trip> {
   call = Call { person: 0, from: 0, to: tenant, made_at: 9h }
   ride = Ride { shaft: 0, call, boarded_at: 9h, arrived_at: 9h + time }
-  List.filled(count, Trip { tenant, purpose: :arriving, to: tenant, outcome: :made([ride]) })
+  List.filled(count, Trip { tenant, purpose: :arriving, to: tenant, outcome: :rode([ride]) })
+}
+
+pub fn walks_of(tenant: Floor, count: Size, time: Duration) -> List<Trip> {
+  walk = Walk { person: 0, from: 0, began_at: 9h, arrived_at: 9h + time }
+  List.filled(count, Trip { tenant, purpose: :arriving, to: tenant, outcome: :walked(walk) })
 }
 
 // Generated towers are low, so that their shafts often meet.

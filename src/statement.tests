@@ -15,12 +15,15 @@ fn year_with(stops: Stops) -> Statement {
 test "a tenant with several floors counts the trips to and from all of them" {
   year = year_with([0, 1, 2, 3, 4])
 
-  // With one car and no canteen, a trip is one ride, and its floors show whose it was.
+  // With one car and no canteen, a trip is one ride or a walk, and its floors show whose it was.
   rides = day.all_rides(year.trips)
   for account in year.accounts {
     own = rides.filter(ride => account.lease.covers(max(ride.call.from, ride.call.to)))
     slow = own.count(ride => ride.arrived_at - ride.call.made_at > 100s)
-    expect account.experience == Experience { made: own.size, slow }
+    walks = year.trips.count(
+      trip => trip.outcome is :walked(walk) and account.lease.covers(max(walk.from, trip.to))
+    )
+    expect walks > 0 and account.experience == Experience { made: own.size + walks, slow }
   }
 }
 

@@ -1,5 +1,5 @@
 // How a tenant judges the service, and what it does about it.
-import ./day { Trip, door_to_door }
+import ./day { Trip }
 import ./lease { Lease }
 
 // The share of a tenant's trips that can be slow before it grumbles, and before it leaves.
@@ -10,16 +10,19 @@ pub const disgust_percent = 25
 pub data Experience { made: Size = 0, slow: Size = 0, turned_away: Size = 0 }
 
 pub fn is_slow(trip: Trip, patience: Duration) -> Bool {
-  claim result
-    == (trip.outcome is :made(rides)
-      and rides[rides.size - 1].arrived_at - rides[0].call.made_at > patience)
+  claim result == match trip.outcome {
+    :rode(rides) => rides[rides.size - 1].arrived_at - rides[0].call.made_at > patience
+    :walked(walk) => walk.arrived_at - walk.began_at > patience
+    :no_way => false
+  }
 
-  trip.outcome is :made(rides) and door_to_door(rides) > patience
+  trip.door_to_door() is some(time) and time > patience
 }
 
 pub fn experience_of(lease: Lease, trips: [Trip]) -> Experience {
   // Every trip by the tenant's own people counts once, and nobody else's counts at all.
-  claim result.made == trips.count(trip => trip.tenant == lease.floor and trip.outcome is :made(_))
+  claim result.made
+    == trips.count(trip => trip.tenant == lease.floor and trip.outcome is not :no_way)
   claim result.slow
     == trips.count(trip => trip.tenant == lease.floor and is_slow(trip, lease.tenant.patience))
   claim result.turned_away
@@ -30,7 +33,7 @@ pub fn experience_of(lease: Lease, trips: [Trip]) -> Experience {
     if trip.tenant != lease.floor { continue }
 
     match trip.outcome {
-      :made(_) => experience.made += 1
+      :rode(_) | :walked(_) => experience.made += 1
       :no_way => experience.turned_away += 1
     }
 
@@ -103,7 +106,7 @@ spec fn follows_the_rules(account: Account, full_rent: Int) -> Bool {
 }
 
 spec fn went_well(trip: Trip, lease: Lease) -> Bool {
-  trip.outcome is :made(_) and not is_slow(trip, lease.tenant.patience)
+  trip.outcome is not :no_way and not is_slow(trip, lease.tenant.patience)
 }
 
 // Wherever someone else's trip comes in the day, and however it went, it changes nothing.

@@ -1,4 +1,4 @@
-import ./sample { trips_of }
+import ./sample { trips_of, walks_of }
 import ./tenant { Tenant }
 
 fn judge(trips: [Trip], is_grumbling: Bool = false) -> (Verdict, Int) {
@@ -28,4 +28,10 @@ test "the neighbors' trips neither spoil a good day nor make up for a bad one" {
 test "one person with no way up is enough" {
   stranded = Trip { tenant: 3, purpose: :visiting, to: 3, outcome: :no_way }
   expect judge(with_slow(0) + [stranded]) == (:shut_out, 0)
+}
+
+test "a walk is one of its own tenant's trips, and is judged by its time" {
+  expect judge(trips_of(3, 10, 1h) + walks_of(3, 90, 120s)) == (:content, 1000)
+  expect judge(trips_of(3, 10, 1h) + walks_of(4, 90, 120s)) == (:disgusted, 500)
+  expect judge(walks_of(3, 1, 121s)) == (:disgusted, 500)
 }
