@@ -3,7 +3,7 @@ import ./audit { audit_rides }
 import ./lease { Lease, RentRoll }
 import ./people { Errand, plan_day }
 import ./plain_routes
-import ./sample { SampleTower, Upstairs, every_floor, sample_height, tower_of }
+import ./sample { SampleTower, Upstairs, every_floor, sample_height, tower_of, two_zones }
 import ./shaft { Model, Shaft, Stops }
 import ./tenant { FloorCount, Tenant, Trade }
 
@@ -31,13 +31,7 @@ test "someone with no way up makes no other trip" {
 test "an empty tower has a day with no trips" { expect play(Tower(3), []).is_empty() }
 
 test "forty people who set off together each see those before them in the queues" {
-  upper: (Model, Stops) = (:local, [16, 17, 18, 19, 20])
-  lower = (Model.local, every_floor(4))
-  tower = tower_of(
-    20,
-    [lower, lower, (:express, [0, 16]), upper, upper, (:local, [0, 17, 18, 19, 20])],
-    [16],
-  )
+  tower = tower_of(20, two_zones, [16])
   people = List.filled(40, commuter(20, 8h))
   trips = play(tower, people).filter(trip => trip.purpose == :arriving)
   first_rides = all_rides(trips).filter(ride => ride.call.from == ground)
@@ -228,9 +222,7 @@ fn follow(index: Size, person: Person, trips: [Trip]) {
   expect floor == ground
 }
 
-fn floors_ridden(rides: Rides) -> Int { rides.sum(ride => (ride.call.to - ride.call.from).abs()) }
-
-test "a ride to a canteen is always shorter than the same person's ride to the street" (
+test "a trip to a canteen always reckons quicker than the same person's trip to the street" (
   sample: SampleTower,
   canteens: (Upstairs, Upstairs),
 ) {
@@ -241,14 +233,12 @@ test "a ride to a canteen is always shorter than the same person's ride to the s
   ]
   for floor in 1..=sample_height { tenants.push((floor, :studio, 1)) }
 
-  var to_canteen = Map<Size, Int>()
   for trip in play(tower, plan_day(tower, let_floors(tower, tenants), 1)) {
-    :rode(rides) = trip.outcome else continue
-    call = rides[0].call
-    if trip.purpose == :lunch and call.from == trip.tenant and trip.to != ground {
-      to_canteen[call.person] = floors_ridden(rides)
-    } else if trip.purpose == :leaving and to_canteen.get(call.person) is some(floors) {
-      expect floors < floors_ridden(rides)
-    }
+    if trip.purpose != :lunch or trip.to == ground or trip.to == trip.tenant { continue }
+
+    [to_canteen, to_street] = [trip.to, ground].filter_map(
+      to => plain_routes.choose(tower, [], true, trip.tenant, to)
+    ) else panic("there's a way to both")
+    expect to_canteen.seconds < to_street.seconds
   }
 }

@@ -1,6 +1,8 @@
 // Turns each tenant's habits into its people's plans for one day.
 import random { Rng }
+import ./landing { nobody_waiting }
 import ./lease { Lease, RentRoll }
+import ./reckoning { Reckoner }
 import ./routes { Role }
 import ./shaft { Floor, ground }
 import ./tenant { Around, Habits }
@@ -184,15 +186,17 @@ fn canteen_meals(tower: Tower, roll: RentRoll) -> Map<Floor, Int> {
   Map.of(canteens, lease => (lease.floor, diners_per_bay * tower.free_bays(lease.floor)))
 }
 
-// Returns the canteens that are a shorter ride from this desk than the street is, nearest first.
+// Returns the canteens that are quicker to reach from this desk than the street is, quickest first.
 fn canteens_near(tower: Tower, desk: Floor, canteens: [Floor]) -> List<Floor> {
-  to_street = routes.floors_between(tower, desk, ground) else return []
-  canteens
-    .filter(floor => floor != desk)
-    .filter_map(floor => (try routes.floors_between(tower, desk, floor), floor))
-    .filter(((distance, _)) => distance < to_street)
-    .sorted()
-    .map(((_, floor)) => floor)
+  landings = nobody_waiting(tower)
+  var reckoner = Reckoner(tower), near = List<(Size, Floor)>()
+  to_street = routes.choose(edit reckoner, landings, :staff, desk, ground) else return []
+  for floor in canteens.filter(each => each != desk) {
+    route = routes.choose(edit reckoner, landings, :staff, desk, floor) else continue
+    if route.seconds < to_street.seconds { near.push((route.seconds, floor)) }
+  }
+
+  near.sorted().map(((_, floor)) => floor)
 }
 
 // People eat in the first of these canteens that has a meal left, or else in the street.

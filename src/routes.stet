@@ -169,14 +169,3 @@ pub fn is_reachable(tower: Tower, floor: Floor) -> Bool {
 
   floor == ground or with_nobody_waiting(tower, :visitor, ground, floor) is not none
 }
-
-// Returns how many floors a person rides to get there, or none if there's no way.
-pub fn floors_between(tower: Tower, from: Floor, to: Floor) -> Int? {
-  var at = from, floors = 0
-  for exit in (try with_nobody_waiting(tower, :visitor, from, to)).exits {
-    floors += (exit - at).abs()
-    at = exit
-  }
-
-  floors
-}

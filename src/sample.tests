@@ -19,6 +19,16 @@ pub fn tower_of(height: Floor, shafts: [(Model, Stops)], lobbies: [Floor] = []) 
 
 pub fn every_floor(top: Floor) -> Stops { List.filled_by(top + 1, floor => Floor(floor)) }
 
+// With a lobby on 16, the floors above it can be reached by express and local, or by the last car.
+pub const two_zones: List<(Model, Stops)> = [
+  (:local, [0, 1, 2, 3, 4]),
+  (:local, [0, 1, 2, 3, 4]),
+  (:express, [0, 16]),
+  (:local, [16, 17, 18, 19, 20]),
+  (:local, [16, 17, 18, 19, 20]),
+  (:local, [0, 17, 18, 19, 20]),
+]
+
 pub fn roll_of(tower: Tower, tenants: [(Floor, Trade)]) -> RentRoll {
   var roll = RentRoll()
   for (floor, trade) in tenants {
