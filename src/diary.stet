@@ -23,7 +23,9 @@ pub fn write(statement: Statement, floor: Floor) -> Text {
 
   made = own.filter(trip => trip.outcome is not :no_way)
   slowest = made.max_by(trip => time_taken(trip)) else return text
-  var rows: List<List<Text>> = [["", "Trips", "Slow", "Avg wait", "Door to door"]]
+  var rows: List<List<Text>> = [
+    ["", "Trips", "Walked", "Changed", "Slow", "Avg wait", "Door to door"],
+  ]
   for purpose in Purpose.all {
     trips = made.filter(trip => trip.purpose == purpose)
     if trips.is_empty() { continue }
@@ -33,6 +35,8 @@ pub fn write(statement: Statement, floor: Floor) -> Text {
     rows.push([
       purpose.title,
       "{trips.size}",
+      "{trips.count(trip => trip.outcome is :walked(_))}",
+      "{by_car.count(rides => rides.size > 1)}",
       report.slow_share(verdict.experience_of(lease, trips)),
       if waits.is_empty() { "-" } else { times.span(times.mean(waits)) },
       times.span(times.mean(trips.map(trip => time_taken(trip)))),
@@ -40,7 +44,7 @@ pub fn write(statement: Statement, floor: Floor) -> Text {
   }
 
   text
-    + unicode.format_table(rows, [:left, :right, :right, :right, :right])
+    + unicode.format_table(rows, [:left, :right, :right, :right, :right, :right, :right])
     + story(statement.tower, slowest)
 }
 

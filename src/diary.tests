@@ -1,6 +1,7 @@
+import ./car { Call }
 import ./lease { Lease }
 import ./people { Errand, Person }
-import ./sample { roll_of, tower_of, trips_of }
+import ./sample { roll_of, tower_of, trips_of, walks_of }
 import ./tenant { Tenant }
 
 test "a tenant's own trips, with each ride of the slowest" {
@@ -15,9 +16,9 @@ test "a tenant's own trips, with each ride of the slowest" {
   expect write(statement, 11) == "Nobody rented that floor on that day.\n"
   expect write(statement, 12) == """
     Legal (12) expects trips within 1m40s.
-                    Trips  Slow  Avg wait  Door to door
-    coming to work      1    0%        0s           29s
-    going home          1    0%       17s           46s
+                    Trips  Walked  Changed  Slow  Avg wait  Door to door
+    coming to work      1       0        1    0%        0s           29s
+    going home          1       0        1    0%       17s           46s
     The slowest began at 17:00, and took 46s:
       waited 6s on 12, rode B to 10 in 10s
       waited 11s on 10, rode A to G in 14s
@@ -36,11 +37,31 @@ test "any of a tenant's floors shows who was turned away, and which kinds of tri
   expect write(Statement { tower, trips, accounts, rent: 0, upkeep: 0 }, each(1, 2)) == """
     Voss (1-2) expects trips within 1m40s.
     1 of its people had no way to get upstairs.
-                    Trips  Slow  Avg wait  Door to door
-    coming to work      4   25%        0s         2m00s
-    lunch               2    0%        0s           10s
+                    Trips  Walked  Changed  Slow  Avg wait  Door to door
+    coming to work      4       0        0   25%        0s         2m00s
+    lunch               2       0        0    0%        0s           10s
     The slowest began at 09:00, and took 5m00s:
       waited 0s on G, rode A to 1 in 5m00s
+
+    """
+}
+
+test "walks count in the time from door to door, but not in the wait" {
+  tower = tower_of(2, [(:local, [0, 2])])
+  call = Call { person: 0, from: 0, to: 2, made_at: 9h }
+  ride = Ride { shaft: 0, call, boarded_at: 9h + 8s, arrived_at: 9h + 18s }
+  trips = walks_of(2, 3, 30s)
+    + walks_of(2, 1, 20s).map(trip => Trip { ..trip, purpose: :leaving })
+    + [Trip { tenant: 2, purpose: :arriving, to: 2, outcome: :rode([ride]) }]
+  accounts = roll_of(tower, [(2, :law)]).leases.map(lease => verdict.settle(lease, 0, trips))
+
+  expect write(Statement { tower, trips, accounts, rent: 0, upkeep: 0 }, 2) == """
+    Legal (2) expects trips within 1m40s.
+                    Trips  Walked  Changed  Slow  Avg wait  Door to door
+    coming to work      4       3        0    0%        8s           27s
+    going home          1       1        0    0%         -           20s
+    The slowest began at 09:00, and took 30s:
+      walked from G to 2 in 30s
 
     """
 }

@@ -12,7 +12,7 @@ pub fn write(statement: Statement) -> Text {
   rides = day.all_rides(statement.trips)
   [
     floors(statement, rides),
-    shafts(statement.tower.shafts, rides),
+    shafts(statement.tower.shafts, rides) + stairs(statement),
     departures(statement),
     totals(statement),
   ]
@@ -77,6 +77,11 @@ fn shafts(all: [Shaft], rides: [Ride]) -> Text {
   }
 
   unicode.format_table(rows, [:right, :left, :left, :right, :right, :right])
+}
+
+fn stairs(statement: Statement) -> Text {
+  walks = statement.trips.count(trip => trip.outcome is :walked(_))
+  if walks == 0 { "" } else { "Trips by the stairs: {walks}\n" }
 }
 
 fn departures(statement: Statement) -> Text {

@@ -1,6 +1,6 @@
 import ./lease { Lease }
 import ./people { Errand, Person }
-import ./sample { roll_of, tower_of, trips_of }
+import ./sample { roll_of, tower_of, trips_of, walks_of }
 import ./tenant { Tenant }
 import ./tower { Tower }
 
@@ -74,4 +74,11 @@ test "the statement shows each unhappy tenant's rent, and names only those who a
     Profit          $2,000
 
     """
+}
+
+test "walks add a line under the shafts, and no call, wait or rider" {
+  tower = tower_of(1, [(:local, [0, 1])])
+  riding = Statement { tower, trips: trips_of(1, 3, 1m), accounts: [], rent: 0, upkeep: 0 }
+  expect write(Statement { ..riding, trips: riding.trips + walks_of(1, 62, 15s) })
+    == write(riding).replace("\n\nNobody", "\nTrips by the stairs: 62\n\nNobody")
 }

@@ -182,3 +182,37 @@ test "a tenant who is shut out of its one bay pays nothing, leaves and costs a s
   expect reply.contains(" $0  SHUT OUT\n")
   expect session.game.roll.on_floor(1) is none and session.game.reputation == 4
 }
+
+// A and B stop at G-4, C at G,16, D and E at 16-20, and F at G,17-20. Crane Clinic has floor 1, and
+// Mensah Software has 2-4.
+fn zoned() -> Session {
+  var session = Session(1, 40)
+  session.give_all(["sign 1 1", "sign 5 2", "local G-4"])
+  for _ in 0..25 { _ = session.respond("next") }
+  session.give_all([
+    "build 16", "lobby 16", "express G,16", "local 16-20", "local 16-20", "local G,17-20",
+  ])
+  session
+}
+
+// Returns the rest of the first row that begins with this label.
+fn row(reply: Str, label: Str) -> List<Text> {
+  rows = reply.lines().filter_map(line => line.trim().strip_prefix("{label}  "))
+  rows[0].words().map(word => Text(word))
+}
+
+test "with one slow car, floor 1's staff walk and its visitors ride" {
+  var session = zoned()
+  session.give_all(["evict 2", "remove B", "serve A G-20"])
+  trial = session.respond("trial")
+  expect [row(trial, "G")[0], row(trial, "1")[0], row(trial, "A")[2]] == ["176", "176", "352"]
+
+  trips = session.respond("trips 1")
+  expect row(trips, "coming to work") == ["24", "24", "0", "0%", "-", "15s"]
+  expect row(trips, "going home") == ["24", "24", "0", "0%", "-", "10s"]
+  expect row(trips, "visitors")[..3] == ["352", "0", "0"]
+
+  lunches = amount_after(trips, "lunch") else panic("some go out to lunch")
+  expect row(trips, "lunch")[1..3] == ["{lunches}", "0"]
+  expect amount_after(trial, "Trips by the stairs:") == 24 + lunches + 24
+}
