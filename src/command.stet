@@ -9,6 +9,7 @@ pub type Command =
   | trial
   | next
   | trips(Floor)
+  | route(from: Floor, to: Floor)
   | statement
   | tower
   | offers
@@ -32,6 +33,7 @@ pub table Verb | operands: Str   | purpose: Str {
   next         | ""              | "play the year, and read its statement"
   statement    | ""              | "read the last statement again"
   trips        | "FLOOR"         | "see a tenant's trips, in the latest trial or year"
+  route        | "FROM TO"       | "see the quickest way between two floors, with nobody waiting"
   offers       | ""              | "list the firms that want space this year"
   tenants      | ""              | "list your tenants and their habits"
   tower        | ""              | "draw the tower"
@@ -42,7 +44,7 @@ pub table Verb | operands: Str   | purpose: Str {
 
 pub fn Verb.usage(self) -> Text { "{@name} {@operands}".trim() }
 
-pub type Mistake = unknown_verb | usage(Verb) | not_a_floor | too_few_stops | no_shafts
+pub type Mistake = unknown_verb | usage(Verb) | not_a_floor | too_few_stops | no_shafts | same_floor
 
 pub Mistake is Shown {
   fn text(self) -> Text {
@@ -52,6 +54,7 @@ pub Mistake is Shown {
       :not_a_floor => "Write a floor as G or a number, and several as in G,4,7-12."
       :too_few_stops => "A car needs at least two floors to stop at."
       :no_shafts => "Name at least one shaft, by its letter."
+      :same_floor => "Name two different floors."
     }
   }
 }
@@ -79,6 +82,7 @@ pub fn parse(line: Str, height: Floor) -> Command {
     (:undo, []) => :undo
     (:trial, []) => :trial
     (:trips, [floor]) => :trips(parse_floor(floor, height))
+    (:route, [from, to]) => parse_route(from, to, height)
     (:next, []) => :next
     (:statement, []) => :statement
     (:offers, []) => :offers
@@ -99,6 +103,13 @@ fn parse_serve(words: [Str], height: Floor) -> Order {
   }
 
   :serve(shaft_names(words[..end]), parse_stops(words[end..], height))
+}
+
+fn parse_route(first: Str, second: Str, height: Floor) -> Command {
+  from = parse_floor(first, height)
+  to = parse_floor(second, height)
+  if from == to { fail Mistake.same_floor }
+  :route(from, to)
 }
 
 fn parse_number(word: Str) -> Size? { Size.of(try word.parse_digits(10)) }

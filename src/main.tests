@@ -138,6 +138,7 @@ test "trips shows the latest day, and statement the latest year" with scenarios 
 test "help and rules" with scenarios {
   with_game(() => {
     expect transcript(["help"]).contains("serve SHAFTS FLOORS  choose where cars stop")
+    expect transcript(["help"]).contains("route FROM TO        see the quickest way")
     expect transcript(["rules"])
       .contains("express     2     24  6s + 0.5s a floor  $400,000 + $24,000 a floor")
   })

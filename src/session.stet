@@ -2,6 +2,7 @@
 import printf
 import ./command { Command }
 import ./diary
+import ./directions
 import ./game { Ending, Game, Order, Years, most_stars }
 import ./guide
 import ./listings
@@ -54,6 +55,7 @@ fn Session.run(edit self, given: Command) -> Text {
     :trial => @run_trial()
     :trips(floor) =>
       @last_day.map(day => diary.write(day, floor)) else "No day has been played yet. Try trial."
+    :route(from, to) => directions.write(@game.tower, from, to)
     :next => @close_year()
     :statement => @last_statement else "No year has ended yet."
     :tower => picture.draw(@game.tower, @game.roll)

@@ -15,7 +15,7 @@ fn Move.line(self) -> Text {
     :local | :express => "{@a}-{@b}"
     :serve => "{letter} {@a},{@b}"
     :remove => letter
-    :sign => "{@a} {@b}"
+    :sign | :route => "{@a} {@b}"
     else => ""
   }
 
@@ -215,4 +215,56 @@ test "with one slow car, floor 1's staff walk and its visitors ride" {
   lunches = amount_after(trips, "lunch") else panic("some go out to lunch")
   expect row(trips, "lunch")[1..3] == ["{lunches}", "0"]
   expect amount_after(trial, "Trips by the stairs:") == 24 + lunches + 24
+}
+
+test "route gives the quickest way in the tower as it stands, and undo passes over it" {
+  var session = zoned()
+  by_16 = "G to 20 in 1m01s: ride C to 16, ride D,E to 20."
+  before = copy session
+  expect session.respond("route G 20") == by_16
+  expect session.respond("route 3 18")
+    == "3 to 18 in 1m30s: ride A,B to G, ride C to 16, ride D,E to 18."
+  expect session.respond("route 17 20") == "17 to 20 in 10s: ride D,E,F to 20."
+  expect session == before
+
+  // Ties go to the fewest rides, and then to the lower change.
+  session.give_all(["remove E"])
+  expect session.respond("route G 20") == "G to 20 in 1m06s: ride F to 20."
+  expect session.respond("undo") == "Undone."
+  expect session.respond("route G 20") == by_16
+  session.give_all(["remove F", "lobby 17", "express G,17"])
+  expect session.respond("route G 20") == by_16
+}
+
+test "route says when staff would walk instead" {
+  var session = zoned()
+  expect session.respond("route 1 G") == "1 to G in 9s: ride A,B to G."
+  session.give_all(["remove B"])
+  expect session.respond("route 1 G") == "1 to G in 13s: ride A to G.\nStaff walk, in 10s."
+  expect session.respond("route G 1") == "G to 1 in 13s: ride A to 1."
+  session.give_all(["serve A G-5"])
+  expect session.respond("route G 1") == "G to 1 in 15s: ride A to 1.\nStaff walk, in 15s."
+}
+
+test "the stairs don't save a firm that's one floor past the last stop" {
+  var session = zoned()
+  expect session.respond("route 4 5") == "There's no way from 4 to 5."
+  session.give_all(["sign 1 5"])
+  expect session.respond("trial").contains(" $0  SHUT OUT\n")
+}
+
+test "route refuses mistakes as other commands do" {
+  var session = zoned()
+  for line in ["route 4 4", "route G 0"] {
+    expect session.refusal_of(line) == "Name two different floors."
+  }
+
+  for line in ["route G 21", "route 21 21"] {
+    expect session.refusal_of(line) == session.refusal_of("lobby 21")
+  }
+
+  expect session.refusal_of("route x 1") == session.refusal_of("lobby x")
+  for line in ["route", "route G", "route G 1 2"] {
+    expect session.refusal_of(line).starts_with("Usage: route FROM TO (")
+  }
 }
