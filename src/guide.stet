@@ -3,6 +3,7 @@ import unicode
 import ./command { Verb }
 import ./lease
 import ./prices { dollars }
+import ./routes { change_seconds, longest_walk, seconds_down, seconds_up }
 import ./shaft { Model }
 import ./tower { floor_bays, lobby_bays }
 import ./verdict { Verdict, disgust_percent, grumbling_percent }
@@ -23,17 +24,30 @@ pub fn rules() -> Text {
   """
     SPACE. A floor has {floor_bays} bays. Tenants take whole floors, and pay for the bays that are left, with
     {lease.premium_percent_per_floor}% added for each floor above the ground. A shaft runs from its lowest stop to its highest.
-    People change cars only on G and at transfer lobbies, which take {lobby_bays} bays. There are no stairs.
+    People change cars only on G and at transfer lobbies, which take {lobby_bays} bays.
     A let floor keeps at least one bay, and a floor with none can't be let.
 
     {cars()}
-    SERVICE. A trip is slow if it takes longer than the tenant's patience, from pressing the button to
-    reaching the floor. Each tenant counts the trips of its own staff and visitors.
+    CHOOSING A WAY. On setting off, people reckon each way from the queues, take the quickest and keep to it.
+    A ride counts as a car's run, plus a wait of S x (1 + 2L) / N. N cars stop at both ends, S is this car's
+    run from its lowest stop to its highest, and L whole loads are already waiting to take it the same way.
+    The best car's sum counts, rounded down to a second. A change of cars counts as {change_seconds}s. Ties go to the
+    fewest rides, then to the lower last change, then the one before. Type route FROM TO to see a way.
+
+    STAIRS. Staff can walk a whole trip of up to {longest_walk} floors, at {seconds_up}s a floor up and {seconds_down}s down, and do unless
+    riding reckons quicker. Visitors never walk. The stairs are free and take no bays, but they serve only
+    trips that cars could make too.
+
+    LUNCH. A canteen pays little, but staff lunch at the one with a meal left that's quickest to reach from
+    their desk with nobody waiting, if it's quicker than the street. Of two as quick, they choose the lower.
+
+    SERVICE. A trip is slow if it takes longer than the tenant's patience, from setting off to
+    reaching the floor. Each tenant counts the trips of its own staff and visitors, walks included.
       over {grumbling_percent}% slow   it grumbles and pays {Verdict.grumbling.percent_paid}%, and leaves if that happens two years running
       over {disgust_percent}% slow   it pays {Verdict.disgusted.percent_paid}% and leaves in disgust
       no way up       it pays nothing and leaves
     Each walkout costs a star of reputation, and a year with everyone content earns one. Every star
-    brings an offer. A canteen pays little, but people lunch there if it's a shorter ride than the street.
+    brings an offer.
 
     MONEY. Floor 5 costs {dollars(prices.floor_cost(5))}, and each floor {dollars(prices.floor_cost(6) - prices.floor_cost(5))} more than the last. Upkeep is {dollars(prices.floor_upkeep)} a floor.
     A lobby costs {dollars(prices.lobby_cost)}. Signing costs {dollars(prices.fit_out_per_floor)} a floor, and evicting {dollars(prices.buyout_per_floor)}. Changing stops is free,

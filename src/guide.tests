@@ -7,6 +7,10 @@ test "the rules quote the figures that the claims and the other tests hold the g
       "A let floor keeps at least one bay",
       "local       1     12  3s + 1.5s a floor  $150,000 + $12,000 a floor  $25,000\n",
       "express     2     24  6s + 0.5s a floor  $400,000 + $24,000 a floor  $60,000\n",
+      "a wait of S x (1 + 2L) / N.",
+      "A change of cars counts as 20s.",
+      "up to 2 floors, at 15s a floor up and 10s down",
+      "if it's quicker than the street.",
       "over 10% slow   it grumbles and pays 90%,",
       "over 25% slow   it pays 50% and leaves",
       "Floor 5 costs $500,000, and each floor $20,000 more than the last. Upkeep is $60,000 a floor.",
