@@ -1,7 +1,7 @@
 import ./lease { Lease }
-import ./sample { roll_of, tower_of }
-import ./shaft { Stops }
-import ./tenant { Tenant }
+import ./sample { every_floor, roll_of, tower_of }
+import ./shaft { Floor, Model, Stops }
+import ./tenant { Tenant, Trade }
 import ./verdict { Experience }
 
 // Each floor has 38 staff and 38 visitors. One law firm is on floor 1, and another on 2 to 4.
@@ -31,4 +31,18 @@ test "one floor with no way to it costs the rent of the whole lease, and of no o
   year = year_with(each([0, 1, 3, 4], [0, 1, 2, 4]))
   expect year.accounts.map(account => Int(account.experience.turned_away)) == [0, 76]
   expect year.accounts.map(account => Int(account.rent)) == [19 * 15_600, 0]
+}
+
+test "one slow car to every floor doesn't spoil a contented tower with two lobbies" {
+  var shafts = List<(Model, Stops)>()
+  for _ in 0..4 {
+    for bottom in [0, 16, 32] { shafts.push((:local, every_floor(bottom + 15)[bottom..])) }
+  }
+
+  for lobby in [16, 16, 32, 32] { shafts.push((:express, [0, lobby])) }
+  if each(false, true) { shafts.push((:local, every_floor(47))) }
+
+  tower = tower_of(47, shafts, [16, 32])
+  roll = roll_of(tower, every_floor(47)[1..].map(floor => (floor, Trade.studio)))
+  expect draw_up(tower, roll, 1).accounts.all(account => account.verdict == :content)
 }
