@@ -4,7 +4,7 @@ import ./dispatch { Dispatcher, Ride }
 import ./landing { Landing }
 import ./people { Errand, Person, Purpose }
 import ./reckoning { Reckoner }
-import ./routes
+import ./routes { Route }
 import ./shaft { Floor, ground }
 import ./tower { Tower }
 
@@ -163,20 +163,31 @@ fn Day.take_turn(edit self, turn: Turn, landings: [Landing]) -> Call? {
   claim @tower == old @tower and @people() == (old self).people()
   claim (old @trips).is_prefix_of(@trips)
 
+  // Someone who is setting off takes the best way for these queues. Anyone else keeps to theirs.
+  spec before = (old @travelers)[turn.person]
+  claim if before.exits.size > 0 {
+    @travelers[turn.person] == before
+  } else {
+    before.person.errands.get(before.errands_done) is some(plan) and any way: Route {
+      way.exits == @travelers[turn.person].exits
+        and routes.is_best_choice(@tower, landings, plan.purpose.role, before.floor, plan.to, way)
+    }
+  }
+
+  claim result?.to == @travelers[turn.person].exits.first()
+
   Turn { time, person } = turn
   edit traveler = @travelers[person]
   from = traveler.floor
-
-  // They choose their way as they set off, and keep to it.
   if traveler.exits.is_empty() {
     errand = traveler.errand()
     route = routes.choose(edit @reckoner, landings, errand.purpose.role, from, errand.to)
       else panic("someone who got in plans only trips that have a way")
     if route.is_walk() {
       // Nothing can hold up a walk, so it's settled at once.
-      arrived_at = time + 1s * route.seconds
+      walk = Walk { person, from, began_at: time, arrived_at: time + 1s * route.seconds }
       traveler.floor = errand.to
-      @end_trip(person, :walked(Walk { person, from, began_at: time, arrived_at }), arrived_at)
+      @end_trip(person, traveler.trip(:walked(walk)), walk.arrived_at)
       return none
     }
 
@@ -201,11 +212,13 @@ fn Day.end_ride(edit self, ride: Ride) {
   }
 
   rides = replace(edit traveler.rides, [])
-  @end_trip(index, :rode(rides), ride.arrived_at)
+  @end_trip(index, traveler.trip(:rode(rides)), ride.arrived_at)
 }
 
-fn Day.end_trip(edit self, index: Size, take outcome: Outcome, arrived_at: Duration) {
-  @trips.push(@travelers[index].trip(outcome))
+fn Day.end_trip(edit self, index: Size, take trip: Trip, arrived_at: Duration) {
+  proved require is_true_record(trip, @tower, @people())
+
+  @trips.push(trip)
   @travelers[index].errands_done += 1
   @await_errand(index, arrived_at)
 }

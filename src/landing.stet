@@ -16,7 +16,13 @@ fn Tally.bound_for(self, floor: Floor) -> Size { @by_floor.get(floor) else 0 }
 
 // Counts the people on floor `from` who want to ride this way, to where the car stops.
 pub fn Tally.waiting_for(self, shaft: Shaft, from: Floor, heading: Direction) -> Size {
+  claim result == @ahead(shaft.stops, from, heading)
+
   shaft.stops.sum(stop => if heading.leads(from, stop) { @bound_for(stop) } else { 0 })
+}
+
+pub spec fn Tally.ahead(self, stops: [Floor], from: Floor, heading: Direction) -> Int {
+  stops.sum(stop => if heading.leads(from, stop) { @bound_for(stop) } else { 0 })
 }
 
 // Everyone who sets off sizes up the queues, and a jammed one holds thousands, so it keeps a tally.
@@ -39,6 +45,19 @@ pub fn Landing.join(edit self, call: Call) {
   @queue.push(call)
   @tally.by_floor.grow_to(call.to + 1, 0)
   @tally.by_floor[call.to] += 1
+}
+
+// The tally gives the same count as going along the queue would.
+pub proof fn tally_is_the_queue(landing: Landing, stops: [Floor], from: Floor, heading: Direction) {
+  require every i in 1..stops.size { stops[i - 1] < stops[i] }
+  claim landing.tally.ahead(stops, from, heading)
+    == landing.queue.count(call => heading.leads(from, call.to) and stops.has(call.to))
+
+  top = stops.last() else return
+  below = stops[..stops.size - 1]
+  tally_is_the_queue(landing, below, from, heading)
+  prove not below.has(top)
+  prove every floor: Floor { stops.has(floor) == (below.has(floor) or floor == top) }
 }
 
 test "a car's queue is those going its way, to floors where it stops" {

@@ -1,3 +1,4 @@
+import ./car { Call }
 import ./sample { tower_of }
 
 // Returns a landing with so many people waiting for each floor.

@@ -1,4 +1,6 @@
 // How people find their way from one floor to another.
+part proofs/routes
+
 import ./landing { Landing, nobody_waiting }
 import ./reckoning { Reckoner, ride_seconds }
 import ./shaft { Floor, ground }
@@ -58,21 +60,71 @@ fn find(edit reckoner: Reckoner, landings: [Landing], from: Floor, to: Floor) ->
   places = [to, ground] + reckoner.tower.lobbies
   var best: List<Route?> = List.filled(reckoner.tower.height + 1, none), open: List<Floor> = [from]
   best[from] = Route { exits: [], seconds: 0 }
+  spec tower = reckoner.tower
   while open.find_min_by(floor => route_to(best, floor).seconds) is some(index) {
+    invariant reckoner.tower == tower and are_real(tower, landings, from, to, best)
+    invariant every each in open { each < best.size and best[each] is not none }
+    invariant every each in 0..best.size {
+      open.has(each) or is_tried(tower, landings, to, best, each, places)
+    }
+
+    prove every each in open {
+      route_to(best, open[index]).seconds <= route_to(best, each).seconds
+    }
+
+    spec was_open = open
     floor = open.swap_remove(index)
     route = copy route_to(best, floor)
-    if floor == to { return route }
+    if floor == to {
+      prove is_searched(tower, landings, to, best, places, route.seconds)
+      prove every exits: List<Floor> {
+        if is_route(tower, from, exits, to) {
+          route.seconds <= reckon(tower, landings, from, exits)
+        }
+      } by {
+        none_is_missed(tower, landings, from, to, best, places, route.seconds, exits, to)
+      }
+
+      return route
+    }
 
     rides = reckoner.rides_from(floor, landings[floor])
-    for next in places {
+    for done, next in places {
+      invariant are_real(tower, landings, from, to, best) and best[floor] == route
+      invariant every each in open { each < best.size and best[each] is not none }
+      invariant every each in 0..best.size {
+        each == floor or open.has(each) or is_tried(tower, landings, to, best, each, places)
+      }
+
+      invariant is_tried(tower, landings, to, best, floor, places[..done])
+
       ride = rides[next] else continue
       seconds = route.seconds + ride + if next == to { 0 } else { change_seconds }
       if best[next] is some(rival) and rival.rank() <= (seconds, route.exits.size + 1, floor) {
         continue
       }
 
+      prove ride_between(tower, landings, floor, next) == ride and has_car(tower, floor, next)
+      prove is_real(tower, landings, from, to, floor, route.exits, route.seconds)
+      proof one_more_ride(tower, landings, from, to, floor, route, next, ride)
       best[next] = Route { exits: route.exits + [next], seconds }
       open.push_unique(next)
+    }
+  }
+
+  prove every exits: List<Floor> { not is_route(tower, from, exits, to) } by {
+    if is_route(tower, from, exits, to) {
+      none_is_missed(
+        tower,
+        landings,
+        from,
+        to,
+        best,
+        places,
+        reckon(tower, landings, from, exits) + 1,
+        exits,
+        to,
+      )
     }
   }
 
@@ -148,12 +200,17 @@ spec fn can_change_on(tower: Tower, floor: Floor) -> Bool { floor == 0 or tower.
 
 // A route counts as its rides, each by the queue where it begins, and 20 seconds for each change.
 pub spec fn reckon(tower: Tower, landings: [Landing], from: Floor, exits: [Floor]) -> Int {
+  claim result >= 0
+
   to = exits.last() else return 0
   earlier = exits[..exits.size - 1]
   start = earlier.last() else from
-  landing = landings.get(start) else return 0
-  ride = ride_seconds(tower, landing.queue, start, to) else return 0
+  ride = ride_between(tower, landings, start, to) else 0
   if earlier.size == 0 { ride } else { reckon(tower, landings, from, earlier) + 20 + ride }
+}
+
+spec fn ride_between(tower: Tower, landings: [Landing], from: Floor, to: Floor) -> Int? {
+  ride_seconds(tower, (try landings.get(from)).tally, from, to)
 }
 
 pub fn with_nobody_waiting(tower: Tower, role: Role, from: Floor, to: Floor) -> Route? {
