@@ -231,6 +231,8 @@ pub fn Game.close_year(edit self) -> Statement {
       if account.lease.covers(floor) {
         not closed.accounts[..done].any(each => each.lease.covers(floor))
       }
+    } by {
+      lease.is_let_once(before.roll, done, floor)
     }
 
     prove every floor: Floor {

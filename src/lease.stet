@@ -58,6 +58,14 @@ pub type RentRoll { pub readonly leases: List<Lease> }
   // No floor is let twice.
   claim every floor: Floor { @leases.count(lease => lease.covers(floor)) <= 1 }
 
+pub proof fn is_let_once(roll: RentRoll, index: Size, floor: Floor) {
+  require index < roll.leases.size and roll.leases[index].covers(floor)
+  claim every i in 0..index { not roll.leases[i].covers(floor) }
+
+  prove roll.leases[index..].count(lease => lease.covers(floor)) >= 1
+  prove roll.leases[..index].count(lease => lease.covers(floor)) == 0
+}
+
 pub fn RentRoll.new() -> RentRoll { RentRoll { leases: [] } }
 
 pub fn RentRoll.on_floor(self, floor: Floor) -> read Lease? {
