@@ -57,7 +57,6 @@ pub proof fn tally_is_the_queue(landing: Landing, stops: [Floor], from: Floor, h
   below = stops[..stops.size - 1]
   tally_is_the_queue(landing, below, from, heading)
   prove not below.has(top)
-  prove every floor: Floor { stops.has(floor) == (below.has(floor) or floor == top) }
 }
 
 test "a car's queue is those going its way, to floors where it stops" {

@@ -61,9 +61,6 @@ pub type RentRoll { pub readonly leases: List<Lease> }
 pub proof fn is_let_once(roll: RentRoll, index: Size, floor: Floor) {
   require index < roll.leases.size and roll.leases[index].covers(floor)
   claim every i in 0..index { not roll.leases[i].covers(floor) }
-
-  prove roll.leases[index..].count(lease => lease.covers(floor)) >= 1
-  prove roll.leases[..index].count(lease => lease.covers(floor)) == 0
 }
 
 pub fn RentRoll.new() -> RentRoll { RentRoll { leases: [] } }

@@ -33,7 +33,6 @@ fn work_out_rides(tower: Tower, from: Floor, tally: Tally) -> List<Size?> {
   cars_to = cars_from(tower, from)
   var rides: List<Size?> = List.filled(tower.height + 1, none)
   for done, shaft in tower.shafts {
-    invariant rides.size == tower.height + 1
     invariant every to, ride in rides {
       ride == least_sum(tower.shafts[..done], cars_to[to], tally, from, to)
     }
@@ -43,7 +42,6 @@ fn work_out_rides(tower: Tower, from: Floor, tally: Tally) -> List<Size?> {
     wait_up = lone_wait_ms(shaft, from, tally, :up)
     wait_down = lone_wait_ms(shaft, from, tally, :down)
     for i, stop in shaft.stops {
-      invariant rides.size == tower.height + 1
       invariant every to, ride in rides {
         counted = if shaft.stops[..i].has(to) { done + 1 } else { done }
         ride == least_sum(tower.shafts[..counted], cars_to[to], tally, from, to)
@@ -68,7 +66,6 @@ fn cars_from(tower: Tower, from: Floor) -> List<Size> {
 
   var cars_to = List.filled(tower.height + 1, Size(0))
   for done, shaft in tower.shafts {
-    invariant cars_to.size == tower.height + 1
     invariant every to, cars in cars_to {
       cars == tower.shafts[..done].count(each => each.joins(from, to))
     }
@@ -77,7 +74,6 @@ fn cars_from(tower: Tower, from: Floor) -> List<Size> {
 
     spec before = cars_to
     for i, stop in shaft.stops {
-      invariant cars_to.size == before.size
       invariant every to, cars in cars_to {
         cars == before[to] + if shaft.stops[..i].has(to) { 1 } else { 0 }
       }

@@ -63,16 +63,15 @@ fn find(edit reckoner: Reckoner, landings: [Landing], from: Floor, to: Floor) ->
   spec tower = reckoner.tower
   while open.find_min_by(floor => route_to(best, floor).seconds) is some(index) {
     invariant reckoner.tower == tower and are_real(tower, landings, from, to, best)
-    invariant every each in open { each < best.size and best[each] is not none }
     invariant every each in 0..best.size {
       open.has(each) or is_tried(tower, landings, to, best, each, places)
     }
 
+    // No open floor is reached sooner, so none of them can lead to a quicker way to this one.
     prove every each in open {
       route_to(best, open[index]).seconds <= route_to(best, each).seconds
     }
 
-    spec was_open = open
     floor = open.swap_remove(index)
     route = copy route_to(best, floor)
     if floor == to {
@@ -91,7 +90,6 @@ fn find(edit reckoner: Reckoner, landings: [Landing], from: Floor, to: Floor) ->
     rides = reckoner.rides_from(floor, landings[floor])
     for done, next in places {
       invariant are_real(tower, landings, from, to, best) and best[floor] == route
-      invariant every each in open { each < best.size and best[each] is not none }
       invariant every each in 0..best.size {
         each == floor or open.has(each) or is_tried(tower, landings, to, best, each, places)
       }
@@ -104,8 +102,6 @@ fn find(edit reckoner: Reckoner, landings: [Landing], from: Floor, to: Floor) ->
         continue
       }
 
-      prove ride_between(tower, landings, floor, next) == ride and has_car(tower, floor, next)
-      prove is_real(tower, landings, from, to, floor, route.exits, route.seconds)
       proof one_more_ride(tower, landings, from, to, floor, route, next, ride)
       best[next] = Route { exits: route.exits + [next], seconds }
       open.push_unique(next)

@@ -121,7 +121,4 @@ proof fn none_is_missed(
   if earlier.size > 0 {
     none_is_missed(tower, landings, from, to, best, places, limit, earlier, start)
   }
-
-  prove has_car(tower, start, end)
-  prove seconds >= limit or is_tried(tower, landings, to, best, start, places)
 }
