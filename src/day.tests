@@ -63,6 +63,24 @@ test "the stairs don't lead to a floor that no car serves" {
     == [:no_way]
 }
 
+test "people on the stairs make no difference to how the cars move" (seed: u32) {
+  // The car to floor 1 is so slow that everyone walks there.
+  upstairs: List<(Model, Stops)> = [
+    (:local, [0, 4, 8, 12]),
+    (:local, [0, 4, 8]),
+    (:express, [0, 8, 12]),
+  ]
+  tower = tower_of(12, upstairs + [(:local, [0, 1, 12])], [8])
+  var rng = random.new(seed), people = List<Person>()
+  for index in 0..160 {
+    var person = commuter(if index < 80 { 4 * rng.between(1, 3) } else { 1 }, 1s * rng.below(200))
+    person.errands[0].not_before = 10h + 57m + 1s * rng.below(300)
+    people.push(person)
+  }
+
+  expect all_rides(play(tower, people)) == all_rides(play(tower, people[..80]))
+}
+
 // Floods the tower from the ground.
 fn floors_with_a_way(tower: Tower) -> Set<Floor> {
   var found = Set.of([ground])

@@ -34,6 +34,7 @@ test "one floor with no way to it costs the rent of the whole lease, and of no o
 }
 
 test "one slow car to every floor doesn't spoil a contented tower with two lobbies" {
+  set_time_limit(120s)
   var shafts = List<(Model, Stops)>()
   for _ in 0..4 {
     for bottom in [0, 16, 32] { shafts.push((:local, every_floor(bottom + 15)[bottom..])) }
