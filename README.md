@@ -27,6 +27,9 @@ order, so try things out. Cars that stop everywhere will do for a low tower. Aft
 car a zone (`serve B G,9-16`). To go really high, run an `express G,16` to a `lobby 16`, and start a
 `local 16-24` there, which takes no space lower down. $150 million is a very good result.
 
+People take the way that looks quickest from the queues as they set off, and staff take the stairs for
+a floor or two. `route G 20` shows the way when nobody is waiting.
+
 ## What's proved
 Each proof is about a call that returns. None rules out a panic, or shows that a day ends.
 
@@ -38,12 +41,16 @@ Each proof is about a call that returns. None rules out a panic, or shows that a
   and lets people out only at the floor that they asked for. Every ride in the day's record is between
   two stops of its own shaft. Someone who has called a car stays in a queue or a car until their one
   ride ends. That the capacities are 12 and 24, and that a car ever comes, are only tested.
-- **Routes.** If there's a way between two floors, one is found. It changes cars only on the ground
-  or at a lobby, and no way has fewer rides. That people then follow it is only tested.
+- **Routes.** If cars can get from one floor to another, a way is found, and otherwise none is, not
+  even the stairs. It changes cars only on the ground or at a lobby. Only staff walk, and only a whole
+  trip of one or two floors. For the queues that a person is shown on setting off, no way that's open
+  to them reckons quicker, and a walk wins a tie. They don't choose again when they change cars. That
+  they're shown the queues of that very moment, who counts as staff, how other ties go, and that they
+  follow the way to its end, are only tested.
 - **Whose trips.** Every worker and visitor belongs to the tenant who rents the floor that they came
   for, and each trip that they make is filed under that tenant. A tenant counts each trip in the record
-  that's filed under it once, and no other. That each trip is in the record just once, and that its
-  times are right, is only tested.
+  that's filed under it once, walks included, and no other, and judges it by its recorded times. That
+  each trip is in the record just once, and that its times are right, is only tested.
 - **Hours.** A worker plans to arrive, and to go to any lunch, within their own employer's hours.
 - **Verdicts.** With up to 10% of its trips slow, a tenant pays in full and stays. With up to 25% it
   pays 90%, and leaves if it grumbled last year too. With more it pays half and leaves. If there's no
@@ -64,15 +71,16 @@ stops if someone who got in has planned a trip with no way to make it.
 
 ## What's only tested
 Besides what's named above:
-- That everyone who has a way to their floor makes each trip that they planned, by rides that join
-  up, and gets home. This runs on generated towers of up to 24 floors.
-- Which orders are accepted, what they cost and what they change, and that a route passes the fewest
-  floors for its number of rides. Each is compared with a slow model.
+- That everyone who has a way to their floor makes each trip that they planned, by rides and walks that
+  join up, and gets home. This runs on generated towers of up to 24 floors, where each choice of way is
+  compared with a slow model that tries them all, with the queues worked out from the day's record.
+- Which orders are accepted, what they cost and what they change. This is compared with a slow model.
 - That a refused order changes nothing, and which floor and tenant its reply names.
 - How cars answer calls, that they leave a lone caller to each other, and how long stops and runs take.
 - Headcounts, who goes out to lunch and where, meetings, visits and going home.
 - That a trial is a different day from the one that's judged, undo, offers, the ending and the price
   of the sale.
 - Reading commands, and all that's printed.
+- That a trial takes under a second, in a jammed tower of 50 full floors with a lobby on each.
 
 Each trade's usual rate, headcount and hours are tuning, and the tests pin only some of them.
