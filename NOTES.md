@@ -1,7 +1,8 @@
 # Notes
 
 ## Open questions about the spec
-None.
+- A tenant can move "to any vacant floors", but a vacant floor may have no bays, and rule 8 says that
+  a let floor has at least one. Rule 8 wins: the move is refused, as signing there is. Is that right?
 
 ## Rules that must always hold
 1. A shaft takes the same space on every floor it passes through, whether it stops there or not,
@@ -19,6 +20,8 @@ None.
 8. Every let floor has at least one bay, whatever orders I give.
 9. A refused order changes nothing, even if it names several shafts, and `undo` doesn't count it.
 10. Nobody takes a way when another that's open to them reckons quicker as they set off.
+11. A move never loses or doubles a tenant, and leaves every other tenant's lease as it was.
+12. Moving a tenant doesn't wipe out last year's grumbling.
 
 ## Other rules
 The game's `rules` command gives the prices, the thresholds, how reputation works, how people reckon
@@ -31,6 +34,12 @@ a way, who can take the stairs and where people lunch. These are the rest.
   all is told that there's no room instead.
 - Signing is refused if any of the firm's floors has no bays. The reply names the lowest, and the
   offer stays open.
+- `move FROM TO` moves the whole tenant on floor FROM, so that TO is its lowest floor. The new floors
+  may overlap its old ones, and it's charged for those too. It's the same firm, with the rent and
+  headcount of its new floors for the whole of this year. A canteen serves lunch on its new floor.
+- A move is refused wherever signing would be, with the same reply, except that the tenant's own floors
+  count as vacant. It's also refused if TO is already the tenant's lowest floor.
+- `trips` and `statement` show a day with the floors of that day, even if a tenant has moved since.
 - The ground floor can't be let, but shafts have only its 20 bays there too. It can give up all of
   them, and so can a vacant floor.
 - Removing a shaft or a lobby, or shortening a shaft, is free and refunds nothing.
