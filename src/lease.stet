@@ -41,7 +41,12 @@ pub fn Lease.full_rent(self, tower: Tower) -> Size {
   @floors().sum(floor => floor_rent(@tenant.rate, floor, tower.free_bays(floor)))
 }
 
-pub type LeaseProblem = on_the_ground | already_let(Floor) | no_bays(Floor) | not_let
+pub type LeaseProblem =
+  | on_the_ground
+  | already_let(Floor)
+  | no_bays(Floor)
+  | not_let
+  | already_there(tenant: Text)
 
 pub LeaseProblem is Shown {
   fn text(self) -> Text {
@@ -50,6 +55,7 @@ pub LeaseProblem is Shown {
       :already_let(floor) => "Floor {floor} is already let."
       :no_bays(floor) => "Floor {floor} has no bays to let."
       :not_let => "Nobody rents that floor."
+      :already_there(tenant) => "{tenant} is already there."
     }
   }
 }
@@ -108,14 +114,17 @@ pub fn RentRoll.sign(edit self, take lease: Lease, tower: Tower) {
   claim succeeds == (old self).has_room_for(old lease, tower)
   claim @leases == if succeeds { old @leases + [old lease] } else { old @leases }
 
+  @check_room_for(lease, tower)
+  @leases.push(lease)
+}
+
+fn RentRoll.check_room_for(self, lease: Lease, tower: Tower) {
   if lease.floor == ground { fail LeaseProblem.on_the_ground }
   if lease.top() > tower.height { fail Misfit.no_such_floor(lease.top()) }
   for floor in lease.floor..lease.top() + 1 {
     if @on_floor(floor) is not none { fail LeaseProblem.already_let(floor) }
     if tower.free_bays(floor) == 0 { fail LeaseProblem.no_bays(floor) }
   }
-
-  @leases.push(lease)
 }
 
 spec fn RentRoll.has_room_for(self, lease: Lease, tower: Tower) -> Bool {
@@ -144,6 +153,20 @@ pub fn RentRoll.end(edit self, floor: Floor) -> Lease {
 
   index = @leases.find_where(lease => lease.covers(floor)) else fail LeaseProblem.not_let
   @leases.remove(index)
+}
+
+// Moves the tenant on floor `from`, so that `to` is its lowest floor, and returns its new lease.
+pub fn RentRoll.move(edit self, from: Floor, to: Floor, tower: Tower) -> Lease {
+  index = @leases.find_where(lease => lease.covers(from)) else fail LeaseProblem.not_let
+  if @leases[index].floor == to { fail LeaseProblem.already_there(@leases[index].tenant.name) }
+
+  // Its own floors aren't in its way.
+  var others = copy self
+  moved = Lease { ..others.leases.remove(index), floor: to }
+  others.check_room_for(moved, tower)
+
+  @leases[index] = moved
+  moved
 }
 
 pub fn RentRoll.set_grumbling(edit self, floor: Floor, is_grumbling: Bool) {
