@@ -27,6 +27,7 @@ pub table Verb | operands: Str   | purpose: Str {
   lobby        | "FLOOR"         | "add a transfer lobby, where people can change cars"
   unlobby      | "FLOOR"         | "take a transfer lobby out"
   sign         | "OFFER FLOOR"   | "let a floor, and those above it if the firm wants more"
+  move         | "FROM TO"       | "move the tenant on a floor, so that TO is its lowest"
   evict        | "FLOOR"         | "buy out the tenant on a floor"
   undo         | ""              | "take back your last order this year"
   trial        | ""              | "rehearse a day for free (the real one will differ a little)"
@@ -78,6 +79,7 @@ pub fn parse(line: Str, height: Floor) -> Command {
       number = parse_number(offer) else fail Mistake.usage(verb)
       :order(:sign(number, parse_floor(floor, height)))
     }
+    (:move, [from, to]) => :order(:move(parse_floor(from, height), parse_floor(to, height)))
     (:evict, [floor]) => :order(:evict(parse_floor(floor, height)))
     (:undo, []) => :undo
     (:trial, []) => :trial

@@ -17,6 +17,7 @@ pub type Order =
   | add_lobby(Floor)
   | remove_lobby(Floor)
   | sign(offer: Size, Floor)
+  | move(from: Floor, to: Floor)
   | evict(Floor)
 
 pub type Refusal =
@@ -120,6 +121,7 @@ fn Game.carry_out(edit self, order: Order) -> Size {
       0
     }
     :sign(offer, floor) => @sign(offer, floor)
+    :move(from, to) => prices.moving_per_floor * @roll.move(from, to, @tower).tenant.floors
     :evict(floor) => prices.buyout_per_floor * @roll.end(floor).tenant.floors
   }
 }

@@ -194,14 +194,14 @@ test "so are those in a tower that has only a few bays left" (seed: u32) {
 
 fn compare_with_model(edit game: Game, seed: u32) {
   var model = PlainGame.of(game), rng = random.new(seed)
-  for _ in 0..120 {
+  for _ in 0..140 {
     order = any_order(edit rng)
     expected = model.after(order)
     refusal = game.refusal_of(order)
     expect (refusal is none) == (expected is not none)
     if refusal is some(reply) and model.squeezed_by(order) is some((floor, name)) {
       expect reply
-        == if order is :sign(_, _) {
+        == if order is :sign(_, _) | :move(_, _) {
           "Floor {floor} has no bays to let."
         } else {
           "That would leave no bays on floor {floor}. {name} would have to be evicted first."

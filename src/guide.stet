@@ -50,7 +50,8 @@ pub fn rules() -> Text {
     brings an offer.
 
     MONEY. Floor 5 costs {dollars(prices.floor_cost(5))}, and each floor {dollars(prices.floor_cost(6) - prices.floor_cost(5))} more than the last. Upkeep is {dollars(prices.floor_upkeep)} a floor.
-    A lobby costs {dollars(prices.lobby_cost)}. Signing costs {dollars(prices.fit_out_per_floor)} a floor, and evicting {dollars(prices.buyout_per_floor)}. Changing stops is free,
+    A lobby costs {dollars(prices.lobby_cost)}. Signing costs {dollars(prices.fit_out_per_floor)} a floor, and evicting {dollars(prices.buyout_per_floor)}. Moving a tenant
+    costs {dollars(prices.moving_per_floor)} for each floor that it rents, even one that it keeps. Changing stops is free,
     unless the shaft has to grow. End a year in debt and you lose the tower. After the last year it
     sells for {prices.years_of_profit} years of the profit from the tenants who are staying.
     """

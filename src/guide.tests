@@ -15,6 +15,7 @@ test "the rules quote the figures that the claims and the other tests hold the g
       "over 25% slow   it pays 50% and leaves",
       "Floor 5 costs $500,000, and each floor $20,000 more than the last. Upkeep is $60,000 a floor.",
       "A lobby costs $250,000. Signing costs $60,000 a floor, and evicting $120,000.",
+      "Moving a tenant\ncosts $100,000 for each floor that it rents, even one that it keeps.",
       "sells for 5 years of the profit",
     )
   )

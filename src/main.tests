@@ -139,6 +139,7 @@ test "help and rules" with scenarios {
   with_game(() => {
     expect transcript(["help"]).contains("serve SHAFTS FLOORS  choose where cars stop")
     expect transcript(["help"]).contains("route FROM TO        see the quickest way")
+    expect transcript(["help"]).contains("move FROM TO         move the tenant on a floor")
     expect transcript(["rules"])
       .contains("express     2     24  6s + 0.5s a floor  $400,000 + $24,000 a floor")
   })

@@ -72,7 +72,8 @@ fn PlainGame.attempt(self, order: Order) -> PlainGame? {
   next
 }
 
-// Returns false if the order names something that isn't there, or a lobby that already is.
+// Returns false if the order names something that isn't there, or a lobby or a lease that already
+// is.
 fn PlainGame.carry_out(edit self, order: Order) -> Bool {
   match order {
     :build(floors) => for _ in 0..floors {
@@ -102,6 +103,13 @@ fn PlainGame.carry_out(edit self, order: Order) -> Bool {
       if @tenants.has(floor) { return false }
       @cash -= 60_000 * tenant.floors
       @tenants[floor] = tenant
+    }
+    :move(from, to) => {
+      [lowest] = @occupants(from) else return false
+      if @tenants.has(to) { return false }
+      tenant = @tenants.swap_remove(lowest) else panic("it's an occupant")
+      @cash -= 100_000 * tenant.floors
+      @tenants[to] = tenant
     }
     :evict(floor) => {
       [lowest] = @occupants(floor) else return false
@@ -139,7 +147,7 @@ pub fn any_order(edit rng: Rng) -> Order {
   floor = Floor(rng.between(0, highest_floor))
   names = rng.sample(shaft_names[..5], rng.between(1, 2))
   stops = Stops(rng.sample(sample.every_floor(highest_floor), rng.between(2, 3)).sorted())
-  match rng.below(12) {
+  match rng.below(14) {
     0 => :build(rng.between(1, 3))
     1 => :serve(names, stops)
     2 => :remove(names)
@@ -148,6 +156,7 @@ pub fn any_order(edit rng: Rng) -> Order {
     5 => :evict(floor)
     6 | 7 => :sign(rng.between(0, 6), floor)
     8 | 9 => :add_shaft(:local, stops)
+    10 | 11 => :move(floor, rng.between(0, highest_floor))
     else => :add_shaft(:express, stops)
   }
 }

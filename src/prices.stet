@@ -5,6 +5,7 @@ import ./tower { Tower }
 pub const starting_cash = 2_500_000
 pub const lobby_cost = 250_000
 pub const fit_out_per_floor = 60_000
+pub const moving_per_floor = 100_000
 pub const buyout_per_floor = 120_000
 
 pub fn dollars(amount: Int) -> Text {

@@ -148,6 +148,13 @@ fn what_was_done(order: Order, before: Game, after: Game) -> Text {
       rent = dollars(lease.full_rent(after.tower))
       "{lease.tenant.name} takes {lease.address()} at {rent} a year."
     }
+    :move(from, to) => {
+      was = before.roll.on_floor(from) else panic("the floor was let")
+      now = after.roll.on_floor(to) else panic("the floor was just let")
+      (old_rent, new_rent) = (was.full_rent(before.tower), now.full_rent(after.tower))
+      "{now.tenant.name} moves from {was.address()} to {now.address()}, "
+        + "and its rent goes from {dollars(old_rent)} to {dollars(new_rent)} a year."
+    }
     :evict(floor) => {
       lease = before.roll.on_floor(floor) else panic("the floor was let")
       "{lease.tenant.name} has moved out."

@@ -15,7 +15,7 @@ fn Move.line(self) -> Text {
     :local | :express => "{@a}-{@b}"
     :serve => "{letter} {@a},{@b}"
     :remove => letter
-    :sign | :route => "{@a} {@b}"
+    :sign | :move | :route => "{@a} {@b}"
     else => ""
   }
 
@@ -267,4 +267,90 @@ test "route refuses mistakes as other commands do" {
   for line in ["route", "route G", "route G 1 2"] {
     expect session.refusal_of(line).starts_with("Usage: route FROM TO (")
   }
+}
+
+test "a move is paid for at once, and trips keeps the old floors until a new day is played" {
+  var session = zoned()
+  expect session.game.cash == 5_704_000
+  (trips, statement) = (session.respond("trips 1"), session.respond("statement"))
+  (offers, reputation) = (session.respond("offers"), session.game.reputation)
+  expect session.respond("move 1 20")
+    == "Crane Clinic moves from 1 to 20, and its rent goes from $218,400 to $428,400 a year. "
+      + "That cost $100,000."
+  expect session.game.cash == 5_604_000
+  expect (session.respond("offers"), session.game.reputation) == (offers, reputation)
+
+  tower = session.respond("tower")
+  expect row(tower, "1").last() == "vacant" and row(tower, "20").last() == "Clinic"
+  expect trips.starts_with("Crane Clinic (1) ") and session.respond("trips 1") == trips
+  expect session.respond("trips 20") == "Nobody rented that floor on that day."
+  expect session.respond("statement") == statement
+
+  _ = session.respond("trial")
+  moved = session.respond("trips 20")
+  expect [row(moved, "coming to work")[0], row(moved, "visitors")[0]] == ["26", "374"]
+}
+
+test "any of a tenant's floors names it, and undo takes its move back" {
+  var session = zoned()
+  views = ["tower", "tenants", "trial"]
+  before = views.map(view => session.respond(view))
+  expect session.respond("move 3 16")
+    == "Mensah Software moves from 2-4 to 16-18, and its rent goes from $554,400 to $852,280 a "
+      + "year. That cost $300,000."
+  expect session.respond("undo") == "Undone."
+  expect session.game.cash == 5_704_000
+  expect views.map(view => session.respond(view)) == before
+}
+
+test "a move can overlap the old floors, and warns of a new one that nobody can reach" {
+  var session = zoned()
+  expect session.respond("move 2 3")
+    == "Mensah Software moves from 2-4 to 3-5, and its rent goes from $554,400 to $600,600 a year. "
+      + "That cost $300,000.\nWarning: Mensah Software (3-5) has a floor that nobody can reach."
+
+  trial = session.respond("trial")
+  expect row(trial, "5").join(" ").contains("Mensah Software")
+  expect row(trial, "5").join(" ").ends_with(" $0 SHUT OUT")
+  expect row(trial, "2").last() == "(vacant)"
+}
+
+test "the floors that a tenant leaves can be moved to, or let" {
+  var session = zoned()
+  session.give_all(["move 1 20"])
+  expect session.respond("move 4 1")
+    == "Mensah Software moves from 2-4 to 1-3, and its rent goes from $554,400 to $534,600 a year. "
+      + "That cost $300,000."
+  expect session.game.cash == 5_304_000
+  session.give_all(["sign 1 4"])
+}
+
+test "move refuses what evict or sign would, and a tenant's own place" {
+  var session = zoned()
+  expect session.refusal_of("move 3 2") == "Mensah Software is already there."
+  expect session.refusal_of("move 5 6") == "Nobody rents that floor."
+  expect session.refusal_of("move G 6") == "Nobody rents that floor."
+  expect session.refusal_of("move 1 G") == "The ground floor isn't for rent."
+  expect session.refusal_of("move 1 3") == "Floor 3 is already let."
+  expect session.refusal_of("move 2 1") == "Floor 1 is already let."
+  expect session.refusal_of("move 2 19") == "The tower has no floor 21."
+  expect session.refusal_of("move 1 99") == "The tower has no floor 99."
+  for line in ["move", "move 1", "move 1 5 6"] {
+    expect session.refusal_of(line).starts_with("Usage: move FROM TO (")
+  }
+}
+
+test "a tenant can't move to a vacant floor that has no bays" {
+  var session = cramped()
+  session.give_all(["evict 1", "express G-1"])
+  expect session.refusal_of("move 2 1") == "Floor 1 has no bays to let."
+  session.give_all(["remove K", "move 2 1"])
+}
+
+test "moving there and back costs twice, and makes no difference to the year" {
+  var session = zoned()
+  var unmoved = copy session
+  session.give_all(["move 1 20", "move 20 1"])
+  expect session.game.cash == 5_504_000
+  expect session.respond("next") == unmoved.respond("next")
 }
