@@ -1,5 +1,6 @@
 import ./day { Trip }
 import ./plain_game { PlainGame, any_order }
+import ./report
 import ./sample { every_floor, roll_of }
 import ./tenant { Trade }
 
@@ -105,9 +106,9 @@ test "one car can't cope with four floors of telesales, but three can" {
 }
 
 // Returns a game whose only tenant finds about a sixth of its trips slow.
-fn game_with_a_grumbler() -> Game {
+fn game_with_a_grumbler(patience: Duration = 29s) -> Game {
   var game = new_game()
-  tenant = Tenant { ..Tenant.typical("Voss", :calls), patience: 29s }
+  tenant = Tenant { ..Tenant.typical("Voss", :calls), patience }
   game.roll.sign(Lease { tenant, floor: 4 }, game.tower)
   game
 }
@@ -120,6 +121,37 @@ test "a tenant who grumbles costs no star, until it grumbles again and leaves" {
   second = game.close_year()
   expect (second.accounts[0].verdict, second.rent) == (:fed_up, 19 * 13_920 * 9 / 10)
   expect (game.roll.leases.size, game.reputation) == (0, 2)
+}
+
+// Returns the game after the grumbler's second year, which it spends a floor lower, and its
+// account.
+fn after_moving_a_grumbler(patience: Duration) -> (Game, Account) {
+  var game = game_with_a_grumbler(patience)
+  expect game.close_year().accounts[0].verdict == :grumbling
+  game = game.after(:move(4, 3))
+  account = game.close_year().accounts[0]
+  (game, account)
+}
+
+test "a tenant who grumbled, is moved and grumbles again is fed up" {
+  (game, account) = after_moving_a_grumbler(28s)
+  expect report.slow_share(account.experience) == "15%"
+  expect (account.verdict, account.rent) == (:fed_up, 19 * 13_440 * 9 / 10)
+  expect game.roll.leases.is_empty()
+}
+
+test "a tenant who grumbled, is moved and is then served well pays its new rent in full" {
+  (game, account) = after_moving_a_grumbler(32s)
+  expect report.slow_share(account.experience) == "5%"
+  expect (account.verdict, account.rent) == (:content, 19 * 13_440)
+  expect game.roll.leases.map(lease => (lease.floor, lease.is_grumbling)) == [(3, false)]
+}
+
+test "a moved canteen serves lunch on its new floor" {
+  game = game_with([(2, :canteen), (4, :studio)])
+  (played, canteen) = each((game, 2), (game.after(:move(2, 3)), 3))
+  lunches = played.trial().trips.filter(trip => trip.purpose == :lunch)
+  expect Set.of(lunches.map(trip => Int(trip.to))).keys() == [canteen, 4]
 }
 
 test "the tower is sold after the last year, for what its remaining tenants bring in" {
