@@ -98,6 +98,27 @@ pub fn Game.after(self, order: Order) -> Game {
   // No order makes money, or spends any that the player doesn't have.
   claim if succeeds and @cash >= 0 { 0 <= result.cash <= @cash }
 
+  // A move puts the tenant where it was asked to, at $100,000 a floor, and changes nothing else.
+  claim if succeeds and order is :move(from, to) {
+    @roll.lease_on(from) is some(lease)
+      and result.roll.lease_on(to) == Lease { ..lease, floor: to }
+      and result.cash == @cash - 100_000 * lease.tenant.floors
+      and identical(result, Game { ..self, roll: result.roll, cash: result.cash })
+  }
+
+  // It loses no tenant, doubles none, and wipes out nobody's grumbling.
+  claim if succeeds and order is :move(_, _) {
+    result.roll.leases.size == @roll.leases.size and every i, lease in @roll.leases {
+      result.roll.leases[i].tenant == lease.tenant
+        and result.roll.leases[i].is_grumbling == lease.is_grumbling
+    }
+  }
+
+  // Every other tenant's lease is as it was.
+  claim if succeeds and order is :move(from, _) {
+    every lease in @roll.leases { lease.covers(from) or result.roll.leases.has(lease) }
+  }
+
   var game = copy self
   cost = game.carry_out(order)
   if cost > @cash { fail Refusal.too_costly(@cash) }

@@ -119,6 +119,8 @@ pub fn RentRoll.sign(edit self, take lease: Lease, tower: Tower) {
 }
 
 fn RentRoll.check_room_for(self, lease: Lease, tower: Tower) {
+  claim succeeds == @has_room_for(lease, tower)
+
   if lease.floor == ground { fail LeaseProblem.on_the_ground }
   if lease.top() > tower.height { fail Misfit.no_such_floor(lease.top()) }
   for floor in lease.floor..lease.top() + 1 {
@@ -157,16 +159,59 @@ pub fn RentRoll.end(edit self, floor: Floor) -> Lease {
 
 // Moves the tenant on floor `from`, so that `to` is its lowest floor, and returns its new lease.
 pub fn RentRoll.move(edit self, from: Floor, to: Floor, tower: Tower) -> Lease {
+  claim succeeds == (old self).can_move(from, to, tower)
+  claim if fails { self == old self }
+
+  // That lease changes its floor and nothing else, and the others don't change at all.
+  claim if succeeds {
+    @leases.size == old @leases.size and every i, lease in old @leases {
+      @leases[i] == if lease.covers(from) { Lease { ..lease, floor: to } } else { lease }
+    }
+  }
+
+  claim if succeeds { @lease_on(to) == result }
+
   index = @leases.find_where(lease => lease.covers(from)) else fail LeaseProblem.not_let
   if @leases[index].floor == to { fail LeaseProblem.already_there(@leases[index].tenant.name) }
 
   // Its own floors aren't in its way.
   var others = copy self
   moved = Lease { ..others.leases.remove(index), floor: to }
+  prove every floor: Floor {
+    others.leases.count(other => other.covers(floor))
+      == @leases.count(other => other.covers(floor))
+        - if @leases[index].covers(floor) { 1 } else { 0 }
+  }
+
+  prove every floor: Floor {
+    others.leases.any(other => other.covers(floor))
+      == (not @leases[index].covers(floor) and @leases.any(other => other.covers(floor)))
+  }
+
+  prove every i, lease in @leases {
+    if lease.covers(from) { i == index }
+  } by {
+    is_let_once(self, i, from)
+  }
+
   others.check_room_for(moved, tower)
 
   @leases[index] = moved
   moved
+}
+
+// A tenant can go to any other floors that exist, are upstairs, have a bay and are nobody else's.
+spec fn RentRoll.can_move(self, from: Floor, to: Floor, tower: Tower) -> Bool {
+  lease = @lease_on(from) else return false
+  to != lease.floor
+    and to >= 1
+    and to + lease.tenant.floors - 1 <= tower.height
+    and every floor: Floor {
+      if to <= floor < to + lease.tenant.floors {
+        tower.free_bays(floor) >= 1
+          and (lease.covers(floor) or not @leases.any(other => other.covers(floor)))
+      }
+    }
 }
 
 pub fn RentRoll.set_grumbling(edit self, floor: Floor, is_grumbling: Bool) {
