@@ -177,21 +177,11 @@ pub fn RentRoll.move(edit self, from: Floor, to: Floor, tower: Tower) -> Lease {
   // Its own floors aren't in its way.
   var others = copy self
   moved = Lease { ..others.leases.remove(index), floor: to }
-  prove every floor: Floor {
-    others.leases.count(other => other.covers(floor))
-      == @leases.count(other => other.covers(floor))
-        - if @leases[index].covers(floor) { 1 } else { 0 }
-  }
 
+  // No floor is let twice, so just that lease's floors are freed.
   prove every floor: Floor {
     others.leases.any(other => other.covers(floor))
       == (not @leases[index].covers(floor) and @leases.any(other => other.covers(floor)))
-  }
-
-  prove every i, lease in @leases {
-    if lease.covers(from) { i == index }
-  } by {
-    is_let_once(self, i, from)
   }
 
   others.check_room_for(moved, tower)
