@@ -30,6 +30,9 @@ car a zone (`serve B G,9-16`). To go really high, run an `express G,16` to a `lo
 People take the way that looks quickest from the queues as they set off, and staff take the stairs for
 a floor or two. `route G 20` shows the way when nobody is waiting.
 
+Your first tenants needn't stay on the cheapest floors: `move 1 20` takes the one on floor 1 up to 20,
+where it pays more.
+
 ## What's proved
 Each proof is about a call that returns. None rules out a panic, or shows that a day ends.
 
@@ -62,6 +65,10 @@ Each proof is about a call that returns. None rules out a panic, or shows that a
 - **Rent.** A lease's full rent is for the bays left on each of its floors, with 4% added for each
   floor up. At any rate that a firm offers, the same space pays more on a higher floor. No floor is
   let twice.
+- **Moves.** A move puts the tenant on the floors that you asked for, at $100,000 for each floor that
+  it rents. It's the same firm, and still remembers whether it grumbled. No tenant is lost or doubled,
+  and every other lease, the offers and your reputation stay as they were. That a moved canteen serves
+  lunch on its new floor, and that `trips` keeps the old floors, are only tested.
 - **Cash.** No order makes money or takes cash below zero. A year changes cash by the tenants' rents
   less the upkeep, which is $60,000 a floor, $25,000 a local and $60,000 an express.
 
@@ -74,7 +81,8 @@ Besides what's named above:
 - That everyone who has a way to their floor makes each trip that they planned, by rides and walks that
   join up, and gets home. This runs on generated towers of up to 24 floors, where each choice of way is
   compared with a slow model that tries them all, with the queues worked out from the day's record.
-- Which orders are accepted, what they cost and what they change. This is compared with a slow model.
+- Which orders are accepted and, apart from a move, what they cost and what they change. This is
+  compared with a slow model.
 - That a refused order changes nothing, and which floor and tenant its reply names.
 - How cars answer calls, that they leave a lone caller to each other, and how long stops and runs take.
 - Headcounts, who goes out to lunch and where, meetings, visits and going home.
