@@ -34,31 +34,36 @@ Your first tenants needn't stay on the cheapest floors: `move 1 20` takes the on
 where it pays more.
 
 ## What's proved
-Each proof is about a call that returns. None rules out a panic, or shows that a day ends.
+The proofs say that the answers below are right when the game gives them. They don't rule out a crash,
+or a day that never ends. They also leave these to the tests:
+- Reading your commands, all that's printed, and `undo`.
+- Which orders are accepted.
+- What any order but a move costs, and what it changes. For example, it isn't proved that adding a shaft
+  leaves a tenant's grumbling as it was.
 
+The rules:
 - **Space.** Adding a shaft takes the same space on every floor from its lowest stop to its highest,
   and none elsewhere. Removing it gives just that back. No floor gives up more space than it has, and
   a shaft is said to have no room only if it doesn't fit. Every let floor has at least one bay,
   whatever orders you give. How many bays a shaft or a lobby takes is only tested.
 - **Cars.** A car never holds more than its capacity, never stops at a floor that it doesn't serve,
-  and lets people out only at the floor that they asked for. Every ride in the day's record is between
-  two stops of its own shaft. Someone who has called a car stays in a queue or a car until their one
-  ride ends. That the capacities are 12 and 24, and that a car ever comes, are only tested.
-- **Routes.** If cars can get from one floor to another, a way is found, and otherwise none is, not
-  even the stairs. It changes cars only on the ground or at a lobby. Only staff walk, and only a whole
-  trip of one or two floors. For the queues that a person is shown on setting off, no way that's open
-  to them reckons quicker, and a walk wins a tie. They don't choose again when they change cars. That
-  they're shown the queues of that very moment, who counts as staff, how other ties go, and that they
-  follow the way to its end, are only tested.
+  and lets people out only at the floor that they asked for. Every ride is between two stops of its
+  own shaft. Someone who has called a car stays in a queue or a car until that ride ends. That the
+  capacities are 12 and 24, and that a car ever comes, are only tested.
+- **Routes.** A way between two floors is found if cars can make the trip, and never otherwise, even
+  by the stairs. It changes cars only on the ground or at a lobby. Only staff walk, and only a whole
+  trip of one or two floors. On setting off, people choose the way that reckons quickest from the
+  queues, and a walk wins a tie. That they see the queues of that very moment, who counts as staff,
+  and how other ties go, are only tested. So is that they keep to their way when they change cars, and
+  follow it to its end.
 - **Whose trips.** Every worker and visitor belongs to the tenant who rents the floor that they came
-  for, and each trip that they make is filed under that tenant. A tenant counts each trip in the record
-  that's filed under it once, walks included, and no other, and judges it by its recorded times. That
-  each trip is in the record just once, and that its times are right, is only tested.
+  for. A tenant judges by the recorded times of its own people's trips, walks included, and by nobody
+  else's. That each trip is recorded just once, and with the right times, is only tested.
 - **Hours.** A worker plans to arrive, and to go to any lunch, within their own employer's hours.
 - **Verdicts.** With up to 10% of its trips slow, a tenant pays in full and stays. With up to 25% it
   pays 90%, and leaves if it grumbled last year too. With more it pays half and leaves. If there's no
-  way to one of its floors, it pays nothing and leaves. That nobody who has a way is turned away is
-  only tested.
+  way to one of its floors, it pays nothing and leaves. That a tenant is never shut out when it has a
+  way is only tested.
 - **The year's end.** Those who are leaving are gone next year, and the rest keep their floors. Each
   walkout costs a star, a year with tenants who are all content earns one, and reputation stays from
   one star to five.
@@ -81,14 +86,13 @@ Besides what's named above:
 - That everyone who has a way to their floor makes each trip that they planned, by rides and walks that
   join up, and gets home. This runs on generated towers of up to 24 floors, where each choice of way is
   compared with a slow model that tries them all, with the queues worked out from the day's record.
-- Which orders are accepted and, apart from a move, what they cost and what they change. This is
-  compared with a slow model.
+- That orders are accepted, charged for and carried out just as in a slow model.
 - That a refused order changes nothing, and which floor and tenant its reply names.
 - How cars answer calls, that they leave a lone caller to each other, and how long stops and runs take.
 - Headcounts, who goes out to lunch and where, meetings, visits and going home.
-- That a trial is a different day from the one that's judged, undo, offers, the ending and the price
-  of the sale.
-- Reading commands, and all that's printed.
-- That a trial takes under a second, in a jammed tower of 50 full floors with a lobby on each.
+- That a trial is a different day from the one that's judged, offers, the ending and the price of the
+  sale.
+- That a trial takes under a second, in a jammed tower of 50 full floors with two cars and a lobby on
+  each floor. With a hundred shafts, it can take about two.
 
 Each trade's usual rate, headcount and hours are tuning, and the tests pin only some of them.
