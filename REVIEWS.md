@@ -54,3 +54,70 @@ These aren't counted as bugs.
   commas, the reply says what was done, and `undo` takes it back.
 - **`trips` can't show a floor that has been undone.** Build to 6, sign a firm there, run `trial` and
   undo it all. `trips 6` gives "The tower has no floor 6.", though the latest trial had a tenant on it.
+
+## 2027-01-08, at 129008a
+
+This one looks where the review above didn't. The code is the same, so the canteen bug still stands.
+
+### What was tried
+- The cars' timings. A model in Python replayed 500 trial days (900,000 trips, towers of up to 22 floors
+  with expresses, lobbies and moves) from people's plans, which a scratch copy printed. Every call, wait,
+  rider and slow share in the built game's statement and `trips` agreed, as did each choice of canteen.
+  Its cars follow the code, so it was also made to watch for what NOTES.md promises of them. That found
+  the bug below.
+- 100 whole games of 20 years, by a greedy player. The sale and the final sum were right each time. In
+  37,000 verdicts, no tenant that was content in the trial was disgusted in the real year.
+- Jams beside idle cars, in towers of 48 to 80 floors.
+- The ticket's cases 4 and 6.
+- A real terminal (resizing, suspending, an arrow key, Ctrl-D in mid-line), CR LF, a byte-order mark,
+  a line of 50 MB, and 200,000 orders in one year.
+
+### Bugs
+**1. A second car sets off for a lone caller, though another is standing on their floor and takes them.**
+
+With `--seed 1`:
+
+    sign 1 1
+    sign 5 2
+    local G-4
+    trial
+
+At 11:46:40, A lets its only rider out on floor 1. Two seconds later, with its doors still open, the only
+person waiting in the tower calls from floor 1 to go to G. The game doesn't print the cars' moves, so
+this was read from a copy with nothing added but `trace`.
+
+- Right answer: B stays on G. NOTES.md says "When just one person is waiting, a second car comes for them
+  only if it would be over 10 seconds sooner". The ticket "A tenant must have some space" allowed a
+  needless run only when several people are waiting.
+- What it did: B set off empty for floor 1. A took the caller 2s later, and B got there 2.5s after that.
+
+The model counts seven such runs in that day, and some in 431 of its 500 days. In about two thirds of
+them, the first car is still on its way to the floor with its last rider.
+
+It can cost the next caller a long wait. In src/dispatch.tests, give `answer` the tower
+`tower_of(20, tall_pair)` and these calls:
+
+    [call(0, 20, 14h), call(0, 1, 15h), call(1, 0, 15h + 10s), call(20, 0, 15h + 14s)]
+
+A should still be standing on 20 for the last caller. It has left for floor 1, and they wait 41s. If the
+third call is for 20 instead, they wait 0s.
+
+The harm is small on the whole. In the model, leaving out such runs changed the mean trip by under 0.01s,
+over 40 days in towers of four floors with two cars.
+
+### For the owner to decide
+These aren't counted as bugs.
+- **A trial of 50 full floors can take 16 seconds, with only 19 shafts.** An earlier ticket asked for
+  under one, and the worst that README.md mentions is about two, with a hundred shafts. Take the tower in
+  test/trial.py without its lobbies, and with A as the only car to G-50. Then add `local G-4` several times:
+
+  | Cars added | 0 | 4 | 8 | 18 |
+  |-|-|-|-|-|
+  | A trial takes | 0.02s | 1.1s | 3.7s | 16s |
+
+  With 80 floors and 18 added, it took 38s. These towers are badly jammed, and the greedy player's last
+  trial of a year never took over 0.05s. But its 48-floor tower took 1s once the five cars to its top half
+  were swapped for one `local G-48`.
+- **README's "$150 million is a very good result" looks low.** The greedy player's median was $155 million,
+  and its best was $202 million (`--seed 59`). It only added zones of eight floors and kept what a trial
+  liked, with no lobby, move or eviction.
