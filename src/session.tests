@@ -354,3 +354,43 @@ test "moving there and back costs twice, and makes no difference to the year" {
   expect session.game.cash == 5_504_000
   expect session.respond("next") == unmoved.respond("next")
 }
+
+// Returns a game in which floor 7 has a car to the offices, but no way from the street.
+fn cut_off_at_7() -> Session {
+  var session = Session(383, 20)
+  session.give_all(["build 3", "serve A G-6", "local 1-7", "sign 2 1", "sign 3 3", "sign 4 6"])
+  session
+}
+
+test "a canteen that's shut out serves nobody, and the year is as if its floor were vacant" {
+  var session = cut_off_at_7(), vacant = cut_off_at_7()
+  session.give_all(["sign 1 7"])
+  (year, plain) = (session.respond("next"), vacant.respond("next"))
+  expect row(year, "7").join(" ") == "0 - - Kessler Canteen - $0 SHUT OUT"
+  for label in ["G", "1", "2", "3", "4", "5", "6", "A", "B", "Profit"] {
+    expect row(year, label) == row(plain, label)
+  }
+}
+
+test "a lobby that opens a way to that canteen brings its diners" {
+  var session = cut_off_at_7()
+  session.give_all(["sign 1 7", "lobby 1"])
+  expect not session.respond("next").contains("SHUT OUT")
+
+  year = session.last_day else panic("a year was played")
+  expect year.trips.any(trip => trip.purpose == :lunch and trip.to == 7)
+}
+
+test "a canteen that's shut out takes no diners from another" {
+  var session = Session(159, 20)
+  session.give_all(["sign 4 1", "sign 1 2", "build 2", "local 5-2", "sign 3 6"])
+  _ = session.respond("next")
+  plain = session.respond("trial")
+  session.give_all(["sign 1 5"])
+  trial = session.respond("trial")
+  expect row(trial, "5").join(" ") == "0 - - Voss Canteen - $0 SHUT OUT"
+  expect row(trial, "1") == row(plain, "1") and row(trial, "1").has("Larkin")
+
+  played = session.last_day else panic("a day was played")
+  expect played.trips.any(trip => trip.purpose == :lunch and trip.to == 1)
+}
