@@ -260,3 +260,47 @@ test "a trip to a canteen always reckons quicker than the same person's trip to 
     expect to_canteen.seconds < to_street.seconds
   }
 }
+
+// Returns all that happened to these tenants' people, but for their numbers, which count everyone.
+fn days_of(roll: RentRoll, trips: [Trip]) -> List<Trip> {
+  var own = trips.filter(trip => roll.on_floor(trip.tenant) is not none)
+  for edit trip in own {
+    if edit trip.outcome is :walked(walk) { walk.person = 0 }
+    if edit trip.outcome is :rode(rides) {
+      rides = rides.map(ride => Ride { ..ride, call: Call { ..ride.call, person: 0 } })
+    }
+  }
+
+  own
+}
+
+test "a tenant with no floor that can be reached makes no difference to anyone else's day" (
+  seed: u32,
+) {
+  // Cars with few stops, and few lobbies, leave floors that are joined to others but not to G.
+  var rng = random.new(seed), shafts = List<(Model, Stops)>()
+  floors = every_floor(sample_height)
+  for _ in 0..3 {
+    shafts.push((:local, rng.sample(floors, rng.between(2, 4)).sorted()))
+  }
+
+  tower = tower_of(sample_height, shafts, rng.sample(floors[1..], rng.below(2)))
+
+  var tenants = List<(Upstairs, Trade, FloorCount)>()
+  for floor in 1..=sample_height {
+    trade = Trade.all[rng.below(Trade.all.size)]
+    tenants.push(
+      if rng.below(3) == 0 { (floor, :canteen, 1) } else { (floor, trade, rng.between(1, 2)) }
+    )
+  }
+
+  everyone = let_floors(tower, tenants)
+  reachable = floors_with_a_way(tower)
+  var others = copy everyone
+  for lease in everyone.leases {
+    if not lease.floors().any(floor => reachable.has(floor)) { _ = others.end(lease.floor) }
+  }
+
+  expect days_of(others, play(tower, plan_day(tower, everyone, seed)))
+    == days_of(others, play(tower, plan_day(tower, others, seed)))
+}

@@ -39,6 +39,9 @@ pub fn plan_day(tower: Tower, roll: RentRoll, seed: Int) -> List<Person> {
   // No office goes untried: someone comes to every let floor that has any space.
   claim every lease in roll.leases { is_staffed(result, tower, lease, lease.tenant.floors) }
 
+  // A floor with no way from the street draws nobody but its own people, who are turned away.
+  claim every person in result { goes_only_where_open(person, tower) }
+
   var people = List<Person>(), meals = canteen_meals(tower, roll)
   leases = roll.leases.sorted_by(each => each.floor)
   for done, lease in leases {
@@ -118,6 +121,12 @@ spec fn keeps_hours(person: Person, habits: Habits) -> Bool {
       :lunch => comes_for(person, errand.to) or is_near(errand.not_before, habits.lunch)
       else => true
     }
+  }
+}
+
+spec fn goes_only_where_open(person: Person, tower: Tower) -> Bool {
+  every errand in person.errands {
+    comes_for(person, errand.to) or routes.has_way(tower, ground, errand.to)
   }
 }
 
