@@ -22,6 +22,7 @@
 10. Nobody takes a way when another that's open to them reckons quicker as they set off.
 11. A move never loses or doubles a tenant, and leaves every other tenant's lease as it was.
 12. Moving a tenant doesn't wipe out last year's grumbling.
+13. A tenant with no floor that can be reached makes no difference to anyone else's day.
 
 ## Other rules
 The game's `rules` command gives the prices, the thresholds, how reputation works, how people reckon

@@ -40,6 +40,7 @@ pub fn rules() -> Text {
 
     LUNCH. A canteen pays little, but staff lunch at the one with a meal left that's quickest to reach from
     their desk with nobody waiting, if it's quicker than the street. Of two as quick, they choose the lower.
+    A canteen with no way from the street serves nobody, and people choose as if its floor were vacant.
 
     SERVICE. A trip is slow if it takes longer than the tenant's patience, from setting off to
     reaching the floor. Each tenant counts the trips of its own staff and visitors, walks included.

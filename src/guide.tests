@@ -11,6 +11,7 @@ test "the rules quote the figures that the claims and the other tests hold the g
       "A change of cars counts as 20s.",
       "up to 2 floors, at 15s a floor up and 10s down",
       "if it's quicker than the street.",
+      "A canteen with no way from the street serves nobody,",
       "over 10% slow   it grumbles and pays 90%,",
       "over 25% slow   it pays 50% and leaves",
       "Floor 5 costs $500,000, and each floor $20,000 more than the last. Upkeep is $60,000 a floor.",

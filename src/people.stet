@@ -45,6 +45,9 @@ pub fn plan_day(tower: Tower, roll: RentRoll, seed: Int) -> List<Person> {
   var people = List<Person>(), meals = canteen_meals(tower, roll)
   leases = roll.leases.sorted_by(each => each.floor)
   for done, lease in leases {
+    invariant every each in people { goes_only_where_open(each, tower) }
+    invariant every each in people { is_filed_rightly(each, roll) and ends_at_home(each) }
+    invariant are_open(meals.keys(), tower)
     invariant every earlier in leases[..done] {
       is_staffed(people, tower, earlier, earlier.tenant.floors)
     }
@@ -52,8 +55,12 @@ pub fn plan_day(tower: Tower, roll: RentRoll, seed: Int) -> List<Person> {
     // With a generator each, signing one tenant doesn't change when another's people turn up.
     var rng = random.stream(seed, lease.floor)
     open_floors = lease.floors().filter(floor => routes.is_reachable(tower, floor))
+    prove are_open(open_floors, tower)
     spec before_lease = people
     for level, floor in lease.floors() {
+      invariant every each in people { goes_only_where_open(each, tower) }
+      invariant every each in people { is_filed_rightly(each, roll) and ends_at_home(each) }
+      invariant are_open(meals.keys(), tower)
       invariant before_lease.is_prefix_of(people)
       invariant is_staffed(people, tower, lease, level)
 
@@ -62,7 +69,11 @@ pub fn plan_day(tower: Tower, roll: RentRoll, seed: Int) -> List<Person> {
       bays = tower.free_bays(floor)
       meeting_floors = open_floors.filter(other => other != floor)
       canteens = canteens_near(tower, floor, meals.keys())
+      prove are_open(canteens, tower) and are_open(meeting_floors, tower)
       for hired in 0..lease.tenant.staff_in(bays) {
+        invariant every each in people { goes_only_where_open(each, tower) }
+        invariant every each in people { is_filed_rightly(each, roll) and ends_at_home(each) }
+        invariant are_open(meals.keys(), tower)
         invariant hired == 0 or has_someone_for(people, lease.floor, floor)
 
         goes_out = rng.below(100) < lease.tenant.habits.percent_out_to_lunch
@@ -72,14 +83,22 @@ pub fn plan_day(tower: Tower, roll: RentRoll, seed: Int) -> List<Person> {
           none
         }
 
-        people.push(worker(edit rng, lease, floor, lunch_floor, meeting_floors))
+        person = worker(edit rng, lease, floor, lunch_floor, meeting_floors)
+        prove goes_only_where_open(person, tower)
+        prove is_filed_rightly(person, roll) and ends_at_home(person)
+        people.push(person)
       }
 
       for _ in 0..lease.tenant.visitors_to(bays) {
+        invariant every each in people { goes_only_where_open(each, tower) }
+        invariant every each in people { is_filed_rightly(each, roll) and ends_at_home(each) }
         invariant before_floor.is_prefix_of(people)
         invariant bays == 0 or has_someone_for(people, lease.floor, floor)
 
-        people.push(visitor(edit rng, lease, floor))
+        person = visitor(edit rng, lease, floor)
+        prove goes_only_where_open(person, tower)
+        prove is_filed_rightly(person, roll) and ends_at_home(person)
+        people.push(person)
       }
     }
   }
@@ -130,6 +149,10 @@ spec fn goes_only_where_open(person: Person, tower: Tower) -> Bool {
   }
 }
 
+spec fn are_open(floors: [Floor], tower: Tower) -> Bool {
+  every floor in floors { routes.has_way(tower, ground, floor) }
+}
+
 spec fn ends_at_home(person: Person) -> Bool {
   person.errands.size > 0 and person.errands[person.errands.size - 1].to == ground
 }
@@ -142,6 +165,13 @@ fn worker(
   meeting_floors: [Floor],
 ) -> Person {
   claim result.tenant == lease.floor and comes_for(result, desk) and ends_at_home(result)
+
+  claim every errand in result.errands {
+    errand.to == desk
+      or errand.to == ground
+      or lunch_floor == errand.to
+      or meeting_floors.has(errand.to)
+  }
 
   // Staff arrive and go to lunch at their own employer's hours.
   claim keeps_hours(result, lease.tenant.habits)
@@ -171,6 +201,7 @@ fn worker(
 fn visitor(edit rng: Rng, lease: Lease, floor: Floor) -> Person {
   claim result.tenant == lease.floor and comes_for(result, floor) and ends_at_home(result)
   claim keeps_hours(result, lease.tenant.habits)
+  claim every errand in result.errands { errand.to == floor or errand.to == ground }
 
   up = Errand { purpose: :visiting, to: floor, not_before: draw(edit rng, visiting_hours) }
   down = Errand { purpose: :visiting, to: ground, stay: draw(edit rng, visit_length) }
@@ -189,14 +220,21 @@ spec fn is_near(time: Duration, around: Around) -> Bool {
   around.time - around.spread <= time <= around.time + around.spread
 }
 
-// Returns the day's meals, by the floor of the canteen that serves them.
+// Returns the day's meals, by the floor of the canteen that serves them. One with no way from the
+// street has no staff in, and serves none.
 fn canteen_meals(tower: Tower, roll: RentRoll) -> Map<Floor, Int> {
-  canteens = roll.leases.filter(lease => lease.tenant.trade == :canteen)
+  claim are_open(result.keys(), tower)
+
+  canteens = roll.leases.filter(
+    lease => lease.tenant.trade == :canteen and routes.is_reachable(tower, lease.floor)
+  )
   Map.of(canteens, lease => (lease.floor, diners_per_bay * tower.free_bays(lease.floor)))
 }
 
 // Returns the canteens that are quicker to reach from this desk than the street is, quickest first.
 fn canteens_near(tower: Tower, desk: Floor, canteens: [Floor]) -> List<Floor> {
+  claim every floor in result { canteens.has(floor) }
+
   landings = nobody_waiting(tower)
   var reckoner = Reckoner(tower), near = List<(Size, Floor)>()
   to_street = routes.choose(edit reckoner, landings, :staff, desk, ground) else return []
@@ -210,6 +248,9 @@ fn canteens_near(tower: Tower, desk: Floor, canteens: [Floor]) -> List<Floor> {
 
 // People eat in the first of these canteens that has a meal left, or else in the street.
 fn book_lunch(edit meals: Map<Floor, Int>, canteens: [Floor]) -> Floor {
+  claim result == ground or canteens.has(result)
+  claim meals.keys() == (old meals).keys()
+
   floor = canteens.first_where(each => meals[each] > 0) else return ground
   meals[floor] -= 1
   floor
