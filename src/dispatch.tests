@@ -1,5 +1,6 @@
 import random
 import ./audit { audit_rides }
+import ./plain_cars
 import ./sample { SampleTower, sample_height, tower_of }
 import ./shaft { Model, Stops }
 
@@ -187,4 +188,23 @@ fn expect_no_wasted_run(before: Dispatcher, after: Dispatcher) {
       }
     }
   }
+}
+
+test "the cars make just the rides that a plain model does, in a jam or a lull" (
+  sample: SampleTower,
+  seed: u32,
+) {
+  tower = sample.build()
+  var calls = List<Call>(), now = morning_ends - 3m, rng = random.new(seed)
+  (largest_crowd, longest_gap) = each((30, 8), (3, 5), (1, 30))
+  for _ in 0..30 {
+    shaft = rng.choice(tower.shafts) else return
+    floors = rng.sample(shaft.stops, 2)
+    now += 500ms * rng.below(2 * longest_gap)
+    for _ in 0..rng.between(1, largest_crowd) {
+      calls.push(Call { person: calls.size, from: floors[0], to: floors[1], made_at: now })
+    }
+  }
+
+  expect answer(tower, calls) == plain_cars.answer(tower, calls)
 }

@@ -1,6 +1,8 @@
 #!/usr/bin/env python3
 # A day in a tower of 50 full floors takes under a second, however badly its cars are arranged.
+import contextlib
 import os
+import random
 import subprocess
 import time
 
@@ -32,6 +34,17 @@ class Game:
         for offer in range(1, 8):
             for floor in range(1, top + 1):
                 self.say(f"sign {offer} {floor}")
+
+    # Gives the orders, and afterward takes back those that weren't refused.
+    @contextlib.contextmanager
+    def trying(self, orders):
+        before = self.say("tower")
+        replies = [self.say(order) for order in orders]
+        yield
+        for reply in replies:
+            if "That cost $" in reply or reply.startswith("Removed"):
+                self.say("undo")
+        assert self.say("tower") == before
 
     def end(self):
         self.process.stdin.close()
@@ -92,5 +105,51 @@ def short_cars_beside_a_jam():
     game.end()
 
 
+# Returns the orders for a bank of like cars, some cars with scattered stops, or a chain of them.
+def draw_cars(rng):
+    model = rng.choice(["local", "local", "local", "express"])
+    bottom = rng.choice([0, 0, 1, rng.randrange(50)])
+    span = rng.choice([1, 2, 4, 8, 16, 25, 50])
+    stops = f"{bottom}-{min(bottom + span, 50)}"
+    banks = [
+        [stops],
+        [f"G,{stops}"],
+        [",".join(map(str, rng.sample(range(51), rng.randint(2, 30))))],
+        [f"{floor}-{min(floor + span, 50)}" for floor in range(0, 50, span)],
+    ]
+    cars = rng.choice([1, 2, 4, 8, 12])
+    return [f"{model} {each}" for each in rng.choice(banks) for _ in range(cars)]
+
+
+# Orders that don't fit are refused, which leaves a smaller tower to time.
+def drawn_towers():
+    game, rng = full_tower(), random.Random(1)
+    for number in range(60):
+        most_shafts, limit = (100, 2) if number % 3 == 0 else (19, 1)
+        lobbies = rng.choice([[], range(5, 50, 5), range(1, 51)])
+        cars = [order for _ in range(rng.randint(1, 3)) for order in draw_cars(rng)]
+        orders = [f"lobby {floor}" for floor in lobbies] + cars[: most_shafts - 1]
+        if rng.random() < 0.2:
+            orders.append("remove A")
+        with game.trying(orders):
+            expect_quick(game, f"drawn tower {number}", limit=limit)
+    game.end()
+
+
+# The slowest that's known, which README.md gives: most trips take dozens of rides.
+def a_chain_of_short_cars():
+    game = full_tower()
+    for floor in range(1, 51):
+        assert game.say(f"lobby {floor}").startswith("People can now change")
+    for floor in range(50):
+        for _ in range(2):
+            assert " is built." in game.say(f"local {floor}-{floor + 1}")
+    assert game.say("remove A").startswith("Removed")
+    assert expect_quick(game, "a chain of 100 cars", limit=2).count("DISGUSTED") >= 20
+    game.end()
+
+
 two_cars_and_many_lobbies()
 short_cars_beside_a_jam()
+drawn_towers()
+a_chain_of_short_cars()
