@@ -33,6 +33,10 @@ a floor or two. `route G 20` shows the way when nobody is waiting.
 Your first tenants needn't stay on the cheapest floors: `move 1 20` takes the one on floor 1 up to 20,
 where it pays more.
 
+Trials are quick even when the idea is bad. The slowest tower known has a lobby on every floor, and
+nothing but a few locals between each floor and the next. With 50 full floors and 100 to 200 shafts, a
+trial or a year takes about 0.7s. With 80 floors and 160 shafts it takes about 2s, and taller is slower.
+
 ## What's proved
 The proofs say that the answers below are right when the game gives them. They don't rule out a crash,
 or a day that never ends. They also leave these to the tests:
@@ -89,10 +93,11 @@ Besides what's named above:
 - That orders are accepted, charged for and carried out just as in a slow model.
 - That a refused order changes nothing, and which floor and tenant its reply names.
 - How cars answer calls, that they leave a lone caller to each other, and how long stops and runs take.
+  Their rides are compared with those of a slow model, which takes no shortcuts.
 - Headcounts, who goes out to lunch and where, meetings, visits and going home.
 - That a trial is a different day from the one that's judged, offers, the ending and the price of the
   sale.
-- That a trial takes under a second, in a jammed tower of 50 full floors with two cars and a lobby on
-  each floor. With a hundred shafts, it can take about two.
+- That a day in a jammed tower of 50 full floors takes under a second with up to 19 shafts, and under
+  two with up to a hundred. This runs on drawn towers too.
 
 Each trade's usual rate, headcount and hours are tuning, and the tests pin only some of them.

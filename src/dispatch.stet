@@ -35,6 +35,7 @@ type Elevator {
   heading: Direction = :up,
   busy_until: Duration = 0s,
   has_doors_open: Bool = false,
+  is_parked: Bool = false,  // it's empty and nobody is waiting for it, so it needs no turns
 }
 
 pub type Dispatcher {
@@ -69,11 +70,23 @@ pub fn Dispatcher.add_call(edit self, call: Call) {
   }
 
   @landings[call.from].join(call)
+  for edit elevator in @elevators {
+    if elevator.is_parked and elevator.car.shaft.joins(call.from, call.to) {
+      elevator.is_parked = false
+    }
+  }
 }
 
 // Returns when a car will next finish what it's doing, or none if they're all idle.
 pub fn Dispatcher.next_event(self, now: Duration) -> Duration? {
-  @elevators.map(elevator => elevator.busy_until).filter(time => time > now).min()
+  var next: Duration? = none
+  for elevator in @elevators {
+    if elevator.busy_until > now {
+      next = min(next else elevator.busy_until, elevator.busy_until)
+    }
+  }
+
+  next
 }
 
 // Gives each car that's free its next thing to do, and returns the rides that end now.
@@ -121,7 +134,7 @@ pub fn Dispatcher.advance(edit self, now: Duration) -> List<Ride> {
 fn Dispatcher.free_cars(self, now: Duration) -> List<Size> {
   var free = List<Size>()
   for index, elevator in @elevators {
-    if elevator.busy_until <= now { free.push(index) }
+    if elevator.busy_until <= now and not elevator.is_parked { free.push(index) }
   }
 
   free
@@ -129,7 +142,12 @@ fn Dispatcher.free_cars(self, now: Duration) -> List<Size> {
 
 fn Dispatcher.has_pickup_here(self, elevator: Elevator, now: Duration) -> Bool {
   floor = elevator.car.floor
-  not @landings[floor].queue.is_empty() and @next_stop(elevator, now)?.floor == floor
+  if @landings[floor].queue.is_empty() { return false }
+
+  // Finding the next stop is slow, and it can't be here unless someone could get in or out.
+  has_business = @landings[floor].has_caller_for(elevator.car.shaft)
+    or elevator.car.riders.any(rider => rider.call.to == floor)
+  has_business and @next_stop(elevator, now)?.floor == floor
 }
 
 // Returns the people who got out.
@@ -156,6 +174,8 @@ fn Dispatcher.operate(edit self, index: Size, now: Duration) -> List<Rider> {
     elevator.depart(next, now)
   } else {
     elevator.rest(now)
+    shaft = elevator.car.shaft
+    elevator.is_parked = not shaft.stops.any(floor => @landings[floor].has_caller_for(shaft))
   }
 
   leaving
@@ -231,12 +251,15 @@ fn Dispatcher.next_stop(self, elevator: Elevator, now: Duration) -> Stop? {
 
 // Says whether someone at the stop could use this car, and won't fit in one that's on its way.
 fn Dispatcher.has_open_call(self, elevator: Elevator, stop: Stop, now: Duration) -> Bool {
-  queue = @landings[stop.floor].queue
-  if queue.is_empty() { return false }
+  landing = @landings[stop.floor]
+  if landing.queue.is_empty() { return false }
 
-  var coming = @cars_coming(elevator, stop, now)
-  for call in queue {
-    if not stop.heading.leads(call.from, call.to) { continue }
+  // A jammed queue holds thousands, and most of them want floors that none of these cars serves.
+  if landing.tally.waiting_for(elevator.car.shaft, stop.floor, stop.heading) == 0 { return false }
+
+  var coming = @cars_coming(elevator, stop, now), has_no_car = List.filled(@landings.size, false)
+  for call in landing.queue {
+    if has_no_car[call.to] or not stop.heading.leads(call.from, call.to) { continue }
 
     other = coming.find_where(
       each => each.room > 0 and @elevators[each.index].car.shaft.stops.has(call.to)
@@ -245,6 +268,8 @@ fn Dispatcher.has_open_call(self, elevator: Elevator, stop: Stop, now: Duration)
       coming[at].room -= 1
     } else if elevator.car.shaft.stops.has(call.to) {
       return true
+    } else {
+      has_no_car[call.to] = true
     }
   }
 

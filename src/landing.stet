@@ -47,6 +47,11 @@ pub fn Landing.join(edit self, call: Call) {
   @tally.by_floor[call.to] += 1
 }
 
+// Says whether anyone here wants a floor where the car stops.
+pub fn Landing.has_caller_for(self, shaft: Shaft) -> Bool {
+  not @queue.is_empty() and shaft.stops.any(stop => @tally.bound_for(stop) > 0)
+}
+
 // The tally gives the same count as going along the queue would.
 pub proof fn tally_is_the_queue(landing: Landing, stops: [Floor], from: Floor, heading: Direction) {
   require every i in 1..stops.size { stops[i - 1] < stops[i] }
