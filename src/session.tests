@@ -394,3 +394,27 @@ test "a canteen that's shut out takes no diners from another" {
   played = session.last_day else panic("a day was played")
   expect played.trips.any(trip => trip.purpose == :lunch and trip.to == 1)
 }
+
+// Returns the staff and visitors that `tenants` gives for the lease at this address.
+fn Session.headcount(edit self, address: Str) -> List<Text> {
+  row(@respond("tenants"), address)[5..7]
+}
+
+test "tenants counts the people on all of a tenant's floors, with the bays that they have now" {
+  var session = Session(1, 20)
+  session.give_all(["sign 1 1", "sign 5 2"])
+  expect session.headcount("1") == ["29", "209"]
+  expect session.headcount("2-4") == ["201", "21"]
+
+  session.give_all(["build 2", "local G,5-6", "sign 2 5", "lobby 3"])
+  expect session.headcount("1") == ["27", "198"]
+  expect session.headcount("2-4") == ["179", "20"]
+  expect session.headcount("5-6") == ["152", "38"]
+
+  expect session.respond("remove B").contains("Nakai Mutual (5-6) has a floor that nobody can")
+  expect session.headcount("5-6") == ["160", "40"]
+
+  offers = session.respond("offers")
+  expect row(offers, "3")[..6] == ["Jansen", "Telesales", "1", "$11,000", "3m05s", "120"]
+  expect offers.ends_with("for each floor, before shafts take their share.")
+}
