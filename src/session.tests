@@ -418,3 +418,22 @@ test "tenants counts the people on all of a tenant's floors, with the bays that 
   expect row(offers, "3")[..6] == ["Jansen", "Telesales", "1", "$11,000", "3m05s", "120"]
   expect offers.ends_with("for each floor, before shafts take their share.")
 }
+
+test "whatever the player does, tenants shows the people who try to come in a trial" (
+  seed: u8,
+  moves: List<Move>,
+) {
+  var session = Session(seed, 20)
+  for line in ["sign 1 1", "build 2", "sign 2 4"] + moves.map(move => move.line()) {
+    if not session.is_over() { _ = session.respond(line) }
+  }
+
+  // Those who have no way up are counted too, by the trip on which they're turned away.
+  upward = session.game.trial().trips.filter(trip => trip.to != 0)
+  for lease in copy session.game.roll.leases {
+    own = upward.filter(trip => trip.tenant == lease.floor)
+    staff = own.count(trip => trip.purpose == :arriving)
+    visitors = own.count(trip => trip.purpose == :visiting)
+    expect session.headcount(lease.address()) == ["{staff}", "{visitors}"]
+  }
+}
