@@ -23,6 +23,7 @@
 11. A move never loses or doubles a tenant, and leaves every other tenant's lease as it was.
 12. Moving a tenant doesn't wipe out last year's grumbling.
 13. A tenant with no floor that can be reached makes no difference to anyone else's day.
+14. The staff and visitors that `tenants` shows are the people who would try to come if I ran a trial now.
 
 ## Other rules
 The game's `rules` command gives the prices, the thresholds, how reputation works, how people reckon
@@ -40,6 +41,8 @@ a way, who can take the stairs and where people lunch. These are the rest.
   headcount of its new floors for the whole of this year. A canteen serves lunch on its new floor.
 - A move is refused wherever signing would be, with the same reply, except that the tenant's own floors
   count as vacant. It's also refused if TO is already the tenant's lowest floor.
+- `tenants` gives the staff and visitors for all of a tenant's floors, with the bays that they have
+  now, whether or not people can reach them. `offers` gives them for one floor with no shafts.
 - `trips` and `statement` show a day with the floors of that day, even if a tenant has moved since.
 - The ground floor can't be let, but shafts have only its 20 bays there too. It can give up all of
   them, and so can a vacant floor.

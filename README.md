@@ -94,7 +94,8 @@ Besides what's named above:
 - That a refused order changes nothing, and which floor and tenant its reply names.
 - How cars answer calls, that they leave a lone caller to each other, and how long stops and runs take.
   Their rides are compared with those of a slow model, which takes no shortcuts.
-- Headcounts, who goes out to lunch and where, meetings, visits and going home.
+- Headcounts, and that `tenants` shows the same ones as a trial has.
+- Who goes out to lunch and where, meetings, visits and going home.
 - That a trial is a different day from the one that's judged, offers, the ending and the price of the
   sale.
 - That a day in a jammed tower of 50 full floors takes under a second with up to 19 shafts, and under

@@ -11,7 +11,8 @@ pub fn offers(game: Game) -> Text {
 
   var rows: List<List<Text>> = [["Offer", "Firm", "Floors", "Per bay"] + habit_headings]
   for number, tenant in game.offers {
-    rows.push(["{number}", tenant.name, "{tenant.floors}", dollars(tenant.rate)] + habits(tenant))
+    terms: List<Text> = ["{number}", tenant.name, "{tenant.floors}", dollars(tenant.rate)]
+    rows.push(terms + habits(tenant, [floor_bays]))
   }
 
   as_table(rows) + "Staff and visitors are for each floor, before shafts take their share.\n"
@@ -23,8 +24,9 @@ pub fn tenants(game: Game) -> Text {
   var rows: List<List<Text>> = [["Floor", "Tenant", "Full rent", "Per bay"] + habit_headings]
   for lease in game.roll.leases.sorted_by(each => -each.floor) {
     rent = dollars(lease.full_rent(game.tower))
+    terms: List<Text> = [lease.address(), lease.tenant.name, rent, dollars(lease.tenant.rate)]
     rows.push(
-      [lease.address(), lease.tenant.name, rent, dollars(lease.tenant.rate)] + habits(lease.tenant)
+      terms + habits(lease.tenant, lease.floors().map(floor => game.tower.free_bays(floor)))
     )
   }
 
@@ -37,12 +39,13 @@ fn as_table(rows: [List<Text>]) -> Text {
 
 const habit_headings: List<Text> = ["Patience", "Staff", "Visitors", "Arrive", "Out to lunch"]
 
-fn habits(tenant: Tenant) -> List<Text> {
+// The headcounts are the totals for floors with these bays. Each floor is rounded by itself.
+fn habits(tenant: Tenant, bays_by_floor: [Int]) -> List<Text> {
   percent = tenant.habits.percent_out_to_lunch
   [
     times.span(tenant.patience),
-    "{tenant.staff_in(floor_bays)}",
-    "{tenant.visitors_to(floor_bays)}",
+    "{bays_by_floor.sum(bays => tenant.staff_in(bays))}",
+    "{bays_by_floor.sum(bays => tenant.visitors_to(bays))}",
     window(tenant.habits.arrival),
     if percent == 0 {
       "feeds others"
