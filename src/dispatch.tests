@@ -129,6 +129,21 @@ test "a call at the end of a shaft is left to a car that's about to bring someon
   expect answer(tower_of(20, tall_pair), calls).map(ride => ride.wait()) == [0s, 0s, 0s, 7s, 0s]
 }
 
+test "a lone caller is left to a car that's emptying on their floor, or on its way to" {
+  (called_at, to) = each((15h + 10s, 0), (15h + 6s, 0), (15h + 10s, 20), (15h + 6s, 20))
+  calls = [call(0, 20, 14h), call(0, 1, 15h), call(1, to, called_at), call(20, 0, 15h + 14s)]
+  rides = answer(tower_of(20, tall_pair), calls).sorted_by(ride => ride.call.made_at)
+  expect rides.map(ride => (Int(ride.shaft), ride.wait())) == [(0, 0s), (1, 0s), (1, 2.5s), (0, 0s)]
+}
+
+test "a second car still comes for them if it would be over 10 seconds sooner" {
+  // A gets to floor 1 after 19.5s, and takes 15s to empty. B is 4.5s away.
+  (called_after, shaft, wait) = each((19.9s, 1, 4.5s), (20s, 0, 14.5s))
+  calls = List.filled(12, call(0, 1, 14h)) + [call(1, 0, 14h + called_after)]
+  ride = answer(tower_of(20, tall_pair), calls)[12]
+  expect ride.shaft == shaft and ride.wait() == wait
+}
+
 type AnyFloor = Int where 0 <= it <= sample_height
 type Headcount = Int where 1 <= it <= 30
 data Crowd { from: AnyFloor, to: AnyFloor, size: Headcount, seconds_later: u8 }
