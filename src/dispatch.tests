@@ -169,7 +169,7 @@ test "crowds that call at once are all carried, within the rules" (
   audit_rides(tower, rides)
 }
 
-test "no car sets off empty for one person whom another is picking up" (
+test "a second car sets off for a lone caller only if it would be over 10 seconds sooner" (
   sample: SampleTower,
   seed: u8,
 ) {
@@ -189,20 +189,23 @@ fn expect_no_wasted_run(before: Dispatcher, after: Dispatcher) {
   waiting = before.landings.flat_map(landing => landing.queue)
   [caller] = waiting else return
   for index, sent in after.elevators {
-    if sent.car.floor == before.elevators[index].car.floor or not sent.car.riders.is_empty() {
-      continue
-    }
+    if sent.car.floor == before.elevators[index].car.floor { continue }
+    if sent.car.riders.any(rider => rider.call.to == sent.car.floor) { continue }
 
     expect after.landings[sent.car.floor].queue == [caller]
-    for other in before.elevators {
-      shaft = other.car.shaft
-      turns_there =
-        other.car.floor == caller.from and [shaft.bottom(), shaft.top()].has(caller.from)
-      if turns_there and shaft.stops.has(caller.to) and other.car.room() > 0 {
-        expect sent.busy_until < other.busy_until
-      }
+    for other in before.elevators.filter(each => is_there_for(each.car, caller)) {
+      expect sent.busy_until + 10s < other.busy_until
     }
   }
+}
+
+// The car is at the caller's floor or on its way there, and nothing stops it from taking them.
+fn is_there_for(car: Car, caller: Call) -> Bool {
+  further = car.riders.filter(rider => rider.call.to != car.floor)
+  car.floor == caller.from
+    and car.shaft.stops.has(caller.to)
+    and further.size < car.shaft.model.capacity
+    and further.all(rider => (rider.call.to > car.floor) == (caller.to > car.floor))
 }
 
 test "the cars make just the rides that a plain model does, in a jam or a lull" (
