@@ -58,8 +58,13 @@ a way, who can take the stairs and where people lunch. These are the rest.
   queues. Someone who is changing cars is in no queue for the 5 seconds that it really takes, and
   then joins the next in that same order.
 - Cars pick people up where they stand before any other sets off. The rest choose in order of their
-  letters. When just one person is waiting, a second car comes for them only if it would be over 10
-  seconds sooner. When several people are waiting, a car may make a needless run.
+  letters.
+- When just one person is waiting, and a car that can take them is at their floor or on its way there,
+  a second car comes for them only if it would be over 10 seconds sooner. If the first has nobody to
+  carry further, that holds whichever way they want to go.
+- A car may still make a needless run when several people are waiting. So it may for a lone caller, if
+  the car that takes them hadn't yet set off for their floor, or first had someone to carry further the
+  other way. A car that has set off is never called back.
 - A car sweeps up and then down. Until 11:00, an idle car goes back to its lowest stop.
 - A canteen serves 20 meals a day for each bay. A trip to it counts for the diner's employer.
   Of two that are as quick to reach, people choose the lower. Staff on the lower floors get the meals

@@ -30,6 +30,11 @@ car a zone (`serve B G,9-16`). To go really high, run an `express G,16` to a `lo
 People take the way that looks quickest from the queues as they set off, and staff take the stairs for
 a floor or two. `route G 20` shows the way when nobody is waiting.
 
+A lone caller is left to a car that's at their floor or on its way there, unless another would be over
+10 seconds sooner. A car can still make a needless run if several people are waiting, if the car that
+takes the caller hadn't yet set off for their floor, or if it first had someone to carry further the
+other way.
+
 Your first tenants needn't stay on the cheapest floors: `move 1 20` takes the one on floor 1 up to 20,
 where it pays more.
 

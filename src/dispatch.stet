@@ -286,11 +286,20 @@ fn Dispatcher.cars_coming(self, elevator: Elevator, stop: Stop, now: Duration) -
 
   latest = now + elevator.car.shaft.model.run_time(elevator.car.floor, stop.floor) + claim_margin
   for index, other in @elevators {
-    is_bound_there = other.car.floor == stop.floor and other.heading == stop.heading
-    if is_bound_there and now < other.busy_until <= latest {
+    if now < other.busy_until <= latest and @will_answer(other, stop) {
       coming.push(Coming { index, room: other.car.room() })
     }
   }
 
   coming
+}
+
+// Says whether the car is at the stop or on its way there, and will leave it the right way. One
+// with nobody to carry further turns round for a lone caller, but another call could draw it on.
+fn Dispatcher.will_answer(self, elevator: Elevator, stop: Stop) -> Bool {
+  if elevator.car.floor != stop.floor { return false }
+  if elevator.heading == stop.heading { return true }
+
+  elevator.car.riders.all(rider => rider.call.to == stop.floor)
+    and @landings.sum(landing => landing.queue.size) == 1
 }

@@ -107,7 +107,8 @@ fn Cars.is_needed(self, car: PlainCar, floor: Floor, is_up: Bool) -> Bool {
   var seats = List<Shaft>()
   for other in @cars {
     staying = other.riders.count(rider => rider.call.to != floor)
-    is_coming = other.floor == floor and other.is_going_up == is_up
+    goes_either_way = staying == 0 and @waiting.size == 1
+    is_coming = other.floor == floor and (other.is_going_up == is_up or goes_either_way)
     if is_coming and floor != car.floor and @now < other.busy_until <= latest {
       seats.grow_by(other.shaft.model.capacity - staying, other.shaft)
     }
