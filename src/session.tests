@@ -437,3 +437,22 @@ test "whatever the player does, tenants shows the people who try to come in a tr
     expect session.headcount(lease.address()) == ["{staff}", "{visitors}"]
   }
 }
+
+test "trips shows a floor that the latest day had, though it has been undone since" {
+  var session = Session(1, 20)
+  expect session.respond("trips 4") == "No day has been played yet. Try trial."
+  expect session.respond("trips 5") == "The tower has no floor 5."
+
+  session.give_all(["build 2", "serve A G-6", "sign 1 6"])
+  _ = session.respond("trial")
+  before = session.respond("trips 6")
+  expect before.starts_with("Crane Clinic (6) expects trips within 1m50s.")
+  for _ in 0..3 { expect session.respond("undo") == "Undone." }
+
+  expect session.respond("trips 6") == before
+  expect session.respond("trips 5") == "Nobody rented that floor on that day."
+  expect session.respond("trips 7") == "The tower has no floor 7."
+  expect session.refusal_of("sign 1 6") == "The tower has no floor 6."
+  session.give_all(["build 3"])
+  expect session.respond("trips 7") == "Nobody rented that floor on that day."
+}
