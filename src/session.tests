@@ -456,3 +456,31 @@ test "trips shows a floor that the latest day had, though it has been undone sin
   session.give_all(["build 3"])
   expect session.respond("trips 7") == "Nobody rented that floor on that day."
 }
+
+test "whatever is done or undone after a day, trips gives that day for every floor that it had" (
+  seed: u8,
+  undone: Small,
+  moves: List<Move>,
+) {
+  var session = Session(seed, 20)
+  session.give_all(["build 1", "build 2", "serve A G-7", "sign 1 5"])
+  _ = session.respond("trial")
+  that_day = List.filled_by(8, floor => session.respond("trips {floor}"))
+
+  for _ in 0..undone { _ = session.respond("undo") }
+  for move in moves.filter(each => each.verb is not :trial | :next) {
+    _ = session.respond(move.line())
+  }
+
+  for floor in 0..12 {
+    expected = if floor < that_day.size {
+      that_day[floor]
+    } else if floor <= session.game.tower.height {
+      "Nobody rented that floor on that day."
+    } else {
+      "The tower has no floor {floor}."
+    }
+
+    expect session.respond("trips {floor}") == expected
+  }
+}
