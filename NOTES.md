@@ -43,7 +43,9 @@ a way, who can take the stairs and where people lunch. These are the rest.
   count as vacant. It's also refused if TO is already the tenant's lowest floor.
 - `tenants` gives the staff and visitors for all of a tenant's floors, with the bays that they have
   now, whether or not people can reach them. `offers` gives them for one floor with no shafts.
-- `trips` and `statement` show a day with the floors of that day, even if a tenant has moved since.
+- `trips` and `statement` show a day with the floors of that day, even if a tenant has moved since,
+  or a floor has been undone. `trips` says that the tower has no such floor only if it's above both
+  that day's roof and today's.
 - The ground floor can't be let, but shafts have only its 20 bays there too. It can give up all of
   them, and so can a vacant floor.
 - Removing a shaft or a lobby, or shortening a shaft, is free and refunds nothing.

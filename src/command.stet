@@ -8,7 +8,7 @@ pub type Command =
   | undo
   | trial
   | next
-  | trips(Floor)
+  | trips(Floor)  // which may be above the roof, since it's about an earlier day
   | route(from: Floor, to: Floor)
   | statement
   | tower
@@ -83,7 +83,7 @@ pub fn parse(line: Str, height: Floor) -> Command {
     (:evict, [floor]) => :order(:evict(parse_floor(floor, height)))
     (:undo, []) => :undo
     (:trial, []) => :trial
-    (:trips, [floor]) => :trips(parse_floor(floor, height))
+    (:trips, [floor]) => :trips(parse_any_floor(floor))
     (:route, [from, to]) => parse_route(from, to, height)
     (:next, []) => :next
     (:statement, []) => :statement
@@ -121,9 +121,13 @@ fn parse_count(word: Str) -> Size? {
   if count > 0 { count } else { none }
 }
 
-fn parse_floor(word: Str, height: Floor) -> Floor {
+fn parse_any_floor(word: Str) -> Floor {
   if word == "g" { return ground }
-  floor = parse_number(word) else fail Mistake.not_a_floor
+  parse_number(word) else fail Mistake.not_a_floor
+}
+
+fn parse_floor(word: Str, height: Floor) -> Floor {
+  floor = parse_any_floor(word)
   if floor > height { fail Misfit.no_such_floor(floor) }
   floor
 }

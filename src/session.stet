@@ -10,7 +10,9 @@ import ./picture
 import ./prices { dollars }
 import ./report
 import ./routes
+import ./shaft { Floor }
 import ./statement { Statement }
+import ./tower { Misfit }
 
 pub type Session {
   game: Game,
@@ -53,8 +55,7 @@ fn Session.run(edit self, given: Command) -> Text {
     :order(order) => @give(order)
     :undo => @undo()
     :trial => @run_trial()
-    :trips(floor) =>
-      @last_day.map(day => diary.write(day, floor)) else "No day has been played yet. Try trial."
+    :trips(floor) => @show_trips(floor)
     :route(from, to) => directions.write(@game.tower, from, to)
     :next => @close_year()
     :statement => @last_statement else "No year has ended yet."
@@ -80,6 +81,14 @@ fn Session.run_trial(edit self) -> Text {
   text = "TRIAL DAY: if the year went like this\n\n{report.write(trial)}"
   @last_day = trial
   text
+}
+
+fn Session.show_trips(self, floor: Floor) -> Text {
+  // Floors may have been undone since that day.
+  roof = max(@game.tower.height, @last_day?.tower.height else 0)
+  if floor > roof { fail Misfit.no_such_floor(floor) }
+
+  @last_day.map(day => diary.write(day, floor)) else "No day has been played yet. Try trial."
 }
 
 fn Session.close_year(edit self) -> Text {
