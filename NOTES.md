@@ -1,9 +1,5 @@
 # Notes
 
-## Open questions about the spec
-- A tenant can move "to any vacant floors", but a vacant floor may have no bays, and rule 8 says that
-  a let floor has at least one. Rule 8 wins: the move is refused, as signing there is. Is that right?
-
 ## Rules that must always hold
 1. A shaft takes the same space on every floor it passes through, whether it stops there or not,
    and only from its lowest stop to its highest. No floor gives up more space than it has.
@@ -40,7 +36,8 @@ a way, who can take the stairs and where people lunch. These are the rest.
   may overlap its old ones, and it's charged for those too. It's the same firm, with the rent and
   headcount of its new floors for the whole of this year. A canteen serves lunch on its new floor.
 - A move is refused wherever signing would be, with the same reply, except that the tenant's own floors
-  count as vacant. It's also refused if TO is already the tenant's lowest floor.
+  count as vacant. That includes a floor with no bays. It's also refused if TO is already the tenant's
+  lowest floor.
 - `tenants` gives the staff and visitors for all of a tenant's floors, with the bays that they have
   now, whether or not people can reach them. `offers` gives them for one floor with no shafts.
 - `trips` and `statement` show a day with the floors of that day, even if a tenant has moved since,
