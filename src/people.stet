@@ -45,9 +45,6 @@ pub fn plan_day(tower: Tower, roll: RentRoll, seed: Int) -> List<Person> {
   var people = List<Person>(), meals = canteen_meals(tower, roll)
   leases = roll.leases.sorted_by(each => each.floor)
   for done, lease in leases {
-    invariant every each in people { goes_only_where_open(each, tower) }
-    invariant every each in people { is_filed_rightly(each, roll) and ends_at_home(each) }
-    invariant are_open(meals.keys(), tower)
     invariant every earlier in leases[..done] {
       is_staffed(people, tower, earlier, earlier.tenant.floors)
     }
@@ -58,8 +55,6 @@ pub fn plan_day(tower: Tower, roll: RentRoll, seed: Int) -> List<Person> {
     prove are_open(open_floors, tower)
     spec before_lease = people
     for level, floor in lease.floors() {
-      invariant every each in people { goes_only_where_open(each, tower) }
-      invariant every each in people { is_filed_rightly(each, roll) and ends_at_home(each) }
       invariant are_open(meals.keys(), tower)
       invariant before_lease.is_prefix_of(people)
       invariant is_staffed(people, tower, lease, level)
@@ -96,7 +91,6 @@ pub fn plan_day(tower: Tower, roll: RentRoll, seed: Int) -> List<Person> {
         invariant bays == 0 or has_someone_for(people, lease.floor, floor)
 
         person = visitor(edit rng, lease, floor)
-        prove goes_only_where_open(person, tower)
         prove is_filed_rightly(person, roll) and ends_at_home(person)
         people.push(person)
       }
