@@ -69,6 +69,9 @@ The rules:
   for. A tenant judges by the recorded times of its own people's trips, walks included, and by nobody
   else's. That each trip is recorded just once, and with the right times, is only tested.
 - **Hours.** A worker plans to arrive, and to go to any lunch, within their own employer's hours.
+- **Shut-out floors.** Nobody plans to go to a floor with no way from the street, for lunch or anything
+  else, except the people who came for that floor. That its tenant makes no other difference to anyone
+  else's day is only tested.
 - **Verdicts.** With up to 10% of its trips slow, a tenant pays in full and stays. With up to 25% it
   pays 90%, and leaves if it grumbled last year too. With more it pays half and leaves. If there's no
   way to one of its floors, it pays nothing and leaves. That a tenant is never shut out when it has a
