@@ -40,7 +40,8 @@ where it pays more.
 
 Trials are quick even when the idea is bad. The slowest tower known has a lobby on every floor, and
 nothing but a few locals between each floor and the next. With 50 full floors and 100 to 200 shafts, a
-trial or a year takes about 0.7s. With 80 floors and 160 shafts it takes about 2s, and taller is slower.
+trial or a year takes from half a second to about one. With 80 floors and 160 shafts it takes about two,
+and taller is slower.
 
 ## What's proved
 The proofs say that the answers below are right when the game gives them. They don't rule out a crash,
