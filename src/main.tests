@@ -144,3 +144,26 @@ test "help and rules" with scenarios {
       .contains("express     2     24  6s + 0.5s a floor  $400,000 + $24,000 a floor")
   })
 }
+
+test "a game of one year, from the welcome to the sale" with scenarios {
+  with_game(() => {
+    output = transcript(["sign 1 1", "next"], "--years 1")
+    expect output.starts_with("A TOWER AND ITS ELEVATORS (seed 1)\n")
+    expect output.contains("You have 1 year to get rich.")
+
+    year = after_heading(output)
+    (_, some(ending)) = year.cut_text("Profit            $11,640\n") else panic("there's a profit")
+    expect ending == """
+
+      Floor  Shafts  Rentable bays
+          4  A       ...................  19  vacant
+          3  A       ...................  19  vacant
+          2  A       ...................  19  vacant
+          1  A       ###################  19  Crane Clinic
+          G  A       street
+
+      The tower sells for $58,200. You retire with $2,509,840.
+
+      """
+  })
+}

@@ -484,3 +484,75 @@ test "whatever is done or undone after a day, trips gives that day for every flo
     expect session.respond("trips {floor}") == expected
   }
 }
+
+test "a lobby is built once and taken out once, and nothing is refunded" {
+  var session = Session(1, 20)
+  expect session.respond("lobby 2") == "People can now change cars on floor 2. That cost $250,000."
+  for line in ["lobby 2", "lobby G"] {
+    expect session.refusal_of(line) == "People can already change cars there."
+  }
+
+  expect session.refusal_of("unlobby 3") == "There's no transfer lobby there."
+  expect session.respond("unlobby 2") == "Floor 2 is all offices again."
+  expect session.game.cash == 2_250_000
+}
+
+test "there's no statement until a year has ended" {
+  var session = Session(1, 20)
+  expect session.respond("statement") == "No year has ended yet."
+}
+
+test "a lobby takes rent from a let floor, and a firm that's evicted can't be signed again" {
+  var session = Session(1, 20)
+  session.give_all(["sign 5 2"])
+  expect session.respond("lobby 3")
+    == "People can now change cars on floor 3. That cost $250,000. "
+      + "It takes space that paid $36,960 a year."
+  expect session.respond("unlobby 3")
+    == "Floor 3 is all offices again. The space it frees will pay $36,960 a year."
+  expect session.respond("evict 3") == "Mensah Software has moved out. That cost $360,000."
+  expect session.refusal_of("sign 5 2") == "There's no offer 5."
+}
+
+test "a trial lists shafts by their floors, serve by their letters, and remove as they were typed" {
+  var session = Session(1, 20)
+  session.give_all(["local 2-4", "express G,4", "local G-2", "sign 5 2"])
+  shafts = session.respond("trial")
+    .lines()
+    .filter(line => line.contains("local") or line.contains("express"))
+  expect shafts.map(line => Text(line.trim()[..1])) == ["D", "A", "C", "B"]
+  expect session.respond("serve c,b G,3-4")
+    == "B now stops at G,3-4. C now stops at G,3-4. That cost $24,000."
+  expect session.respond("remove d,b")
+    == "Removed D, B. The space it frees will pay $48,840 a year."
+}
+
+test "offers says so when they've all been signed" {
+  var session = Session(1, 20)
+  session.give_all([
+    "sign 1 1", "sign 2 2", "sign 3 4", "evict 1", "sign 4 1", "evict 2", "evict 4", "sign 5 2",
+  ])
+  expect session.respond("offers") == "Nobody else wants space this year."
+}
+
+test "a canteen feeds others, in its offer and in its lease" {
+  var session = Session(383, 20)
+  hours = "06:40-07:20  feeds others"
+  offers = session.respond("offers")
+  expect row(offers, "1")[..2] == ["Kessler", "Canteen"] and row(offers, "1")[5..7] == ["16", "10"]
+  expect offers.lines()[1].ends_with(hours)
+
+  session.give_all(["sign 1 1"])
+  tenants = session.respond("tenants")
+  expect row(tenants, "1")[..3] == ["Kessler", "Canteen", "$108,680"]
+  expect session.headcount("1") == ["16", "9"] and tenants.ends_with(hours)
+}
+
+test "a mistake is explained, and a control character is never repeated" {
+  var session = Session(1, 20)
+  expect session.refusal_of("local G-x")
+    == "Write a floor as G or a number, and several as in G,4,7-12."
+  expect session.refusal_of("local 3") == "A car needs at least two floors to stop at."
+  expect session.refusal_of("remove ,") == "Name at least one shaft, by its letter."
+  expect session.refusal_of("remove \u{1B}") == "There's no shaft \u{FFFD}."
+}
