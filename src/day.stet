@@ -15,8 +15,8 @@ pub type Rides = List<Ride> where it.size >= 1
 pub data Walk { person: Size, from: Floor, began_at: Duration, arrived_at: Duration }
 pub type Outcome = rode(Rides) | walked(Walk) | no_way
 
-// `tenant` is the floor that the lease begins on.
-pub data Trip { tenant: Floor, purpose: Purpose, to: Floor, outcome: Outcome }
+// `lease_floor` says whose trip it was, by the floor where that tenant's lease begins.
+pub data Trip { lease_floor: Floor, purpose: Purpose, to: Floor, outcome: Outcome }
 
 // Returns the time from setting off to reaching the floor, or none if the trip wasn't made.
 pub fn Trip.door_to_door(self) -> Duration? {
@@ -84,9 +84,10 @@ pub spec fn is_true_record(trip: Trip, tower: Tower, people: [Person]) -> Bool {
     :rode(rides) => every ride in rides {
       dispatch.is_possible(ride, tower.shafts)
         and ride.call.person < people.size
-        and people[ride.call.person].tenant == trip.tenant
+        and people[ride.call.person].lease_floor == trip.lease_floor
     }
-    :walked(walk) => walk.person < people.size and people[walk.person].tenant == trip.tenant
+    :walked(walk) =>
+      walk.person < people.size and people[walk.person].lease_floor == trip.lease_floor
     :no_way => true
   }
 }
@@ -94,7 +95,7 @@ pub spec fn is_true_record(trip: Trip, tower: Tower, people: [Person]) -> Bool {
 pub spec fn gets_in_or_is_recorded(person: Person, tower: Tower, trips: [Trip]) -> Bool {
   person.errands.size == 0
     or routes.has_way(tower, ground, person.errands[0].to)
-    or trips.any(trip => trip.tenant == person.tenant and trip.outcome is :no_way)
+    or trips.any(trip => trip.lease_floor == person.lease_floor and trip.outcome is :no_way)
 }
 
 fn earlier(a: Duration?, b: Duration?) -> Duration? {
@@ -227,5 +228,5 @@ fn Traveler.errand(self) -> Errand { @person.errands[@errands_done] }
 
 fn Traveler.trip(self, take outcome: Outcome) -> Trip {
   errand = @errand()
-  Trip { tenant: @person.tenant, purpose: errand.purpose, to: errand.to, outcome }
+  Trip { lease_floor: @person.lease_floor, purpose: errand.purpose, to: errand.to, outcome }
 }

@@ -9,7 +9,7 @@ import ./tenant { FloorCount, Tenant, Trade }
 
 fn commuter(floor: Floor, stay: Duration) -> Person {
   up = Errand { purpose: :arriving, to: floor, not_before: 9h }
-  Person { tenant: floor, errands: [up, Errand { purpose: :leaving, to: ground, stay }] }
+  Person { lease_floor: floor, errands: [up, Errand { purpose: :leaving, to: ground, stay }] }
 }
 
 test "a trip by a transfer lobby is timed from the first button to the last door" {
@@ -25,7 +25,7 @@ test "a trip by a transfer lobby is timed from the first button to the last door
 
 test "someone with no way up makes no other trip" {
   trips = play(tower_of(3, [(:local, [0, 2])]), [commuter(3, 1h)])
-  expect trips == [Trip { tenant: 3, purpose: :arriving, to: 3, outcome: :no_way }]
+  expect trips == [Trip { lease_floor: 3, purpose: :arriving, to: 3, outcome: :no_way }]
 }
 
 test "an empty tower has a day with no trips" { expect play(Tower(3), []).is_empty() }
@@ -45,7 +45,7 @@ test "forty people who set off together each see those before them in the queues
 test "staff walk once there's a whole load ahead of them, and a visitor rides all the same" {
   tower = tower_of(4, [(:local, every_floor(4))])
   visits = commuter(1, 1h).errands.map(errand => Errand { ..errand, purpose: :visiting })
-  people = List.filled(14, commuter(1, 8h)) + [Person { tenant: 1, errands: visits }]
+  people = List.filled(14, commuter(1, 8h)) + [Person { lease_floor: 1, errands: visits }]
   trips = play(tower, people).filter(trip => trip.to == 1).sorted_by(trip => start_of(trip).0)
   expect trips.map(trip => trip.outcome is :walked(_))
     == List.filled(12, false) + [true, true, false]
@@ -148,13 +148,13 @@ fn check_day(tower: Tower, people: [Person]) {
     match trip.outcome {
       :rode(rides) => made[rides[0].call.person].push(trip)
       :walked(walk) => made[walk.person].push(trip)
-      :no_way => turned_away.push((trip.tenant, trip.to))
+      :no_way => turned_away.push((trip.lease_floor, trip.to))
     }
   }
 
   reachable = floors_with_a_way(tower)
   shut_out = people.filter(person => not reachable.has(person.errands[0].to))
-  expect turned_away == shut_out.map(person => (person.tenant, person.errands[0].to))
+  expect turned_away == shut_out.map(person => (person.lease_floor, person.errands[0].to))
   for index, person in people {
     if reachable.has(person.errands[0].to) { follow(index, person, made[index]) }
   }
@@ -220,7 +220,7 @@ fn follow(index: Size, person: Person, trips: [Trip]) {
   var floor = ground, time = 0s
   for i, trip in trips {
     errand = person.errands[i]
-    expect (trip.tenant, trip.purpose) == (person.tenant, errand.purpose)
+    expect (trip.lease_floor, trip.purpose) == (person.lease_floor, errand.purpose)
     expect start_of(trip) == (index, floor, max(errand.not_before, time + errand.stay))
     expect trip.to == errand.to
     if trip.outcome is :walked(walk) {
@@ -252,10 +252,10 @@ test "a trip to a canteen always reckons quicker than the same person's trip to 
   for floor in 1..=sample_height { tenants.push((floor, :studio, 1)) }
 
   for trip in play(tower, plan_day(tower, let_floors(tower, tenants), 1)) {
-    if trip.purpose != :lunch or trip.to == ground or trip.to == trip.tenant { continue }
+    if trip.purpose != :lunch or trip.to == ground or trip.to == trip.lease_floor { continue }
 
     [to_canteen, to_street] = [trip.to, ground].filter_map(
-      to => plain_routes.choose(tower, [], true, trip.tenant, to)
+      to => plain_routes.choose(tower, [], true, trip.lease_floor, to)
     ) else panic("there's a way to both")
     expect to_canteen.seconds < to_street.seconds
   }
@@ -263,7 +263,7 @@ test "a trip to a canteen always reckons quicker than the same person's trip to 
 
 // Returns all that happened to these tenants' people, but for their numbers, which count everyone.
 fn days_of(roll: RentRoll, trips: [Trip]) -> List<Trip> {
-  var own = trips.filter(trip => roll.on_floor(trip.tenant) is not none)
+  var own = trips.filter(trip => roll.on_floor(trip.lease_floor) is not none)
   for edit trip in own {
     if edit trip.outcome is :walked(walk) { walk.person = 0 }
     if edit trip.outcome is :rode(rides) {

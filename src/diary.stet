@@ -14,7 +14,7 @@ pub fn write(statement: Statement, floor: Floor) -> Text {
   account = statement.accounts.first_where(each => each.lease.covers(floor))
     else return "Nobody rented that floor on that day.\n"
   lease = account.lease
-  own = statement.trips.filter(trip => trip.tenant == lease.floor)
+  own = statement.trips.filter(trip => trip.lease_floor == lease.floor)
   patience = times.span(lease.tenant.patience)
   var text = "{lease.tenant.name} ({lease.address()}) expects trips within {patience}.\n"
   if account.experience.turned_away > 0 {

@@ -7,8 +7,8 @@ import ./tenant { Tenant }
 test "a tenant's own trips, with each ride of the slowest" {
   tower = tower_of(12, [(:express, [0, 10]), (:local, [10, 12])], [10])
   up = Errand { purpose: :arriving, to: 12, not_before: 9h }
-  lawyer = Person { tenant: 12, errands: [up, Errand { purpose: :leaving, to: 0, stay: 8h }] }
-  neighbor = Person { tenant: 10, errands: [Errand { ..up, to: 10, not_before: 8h }] }
+  lawyer = Person { lease_floor: 12, errands: [up, Errand { purpose: :leaving, to: 0, stay: 8h }] }
+  neighbor = Person { lease_floor: 10, errands: [Errand { ..up, to: 10, not_before: 8h }] }
   trips = day.play(tower, [lawyer, neighbor])
   accounts = roll_of(tower, [(12, :law)]).leases.map(lease => verdict.settle(lease, 0, trips))
   statement = Statement { tower, trips, accounts, rent: 0, upkeep: 0 }
@@ -29,7 +29,7 @@ test "a tenant's own trips, with each ride of the slowest" {
 test "any of a tenant's floors shows who was turned away, and which kinds of trip were slow" {
   tower = tower_of(3, [(:local, [0, 1])])
   lease = Lease { tenant: Tenant { ..Tenant.typical("Voss", :law), floors: 2 }, floor: 1 }
-  stranded = Trip { tenant: 1, purpose: :visiting, to: 2, outcome: :no_way }
+  stranded = Trip { lease_floor: 1, purpose: :visiting, to: 2, outcome: :no_way }
   lunches = trips_of(1, 2, 10s).map(trip => Trip { ..trip, purpose: :lunch })
   trips = trips_of(1, 3, 1m) + trips_of(1, 1, 5m) + lunches + [stranded]
   accounts: List<verdict.Account> = [verdict.settle(lease, 0, trips)]
@@ -52,7 +52,7 @@ test "walks count in the time from door to door, but not in the wait" {
   ride = Ride { shaft: 0, call, boarded_at: 9h + 8s, arrived_at: 9h + 18s }
   trips = walks_of(2, 3, 30s)
     + walks_of(2, 1, 20s).map(trip => Trip { ..trip, purpose: :leaving })
-    + [Trip { tenant: 2, purpose: :arriving, to: 2, outcome: :rode([ride]) }]
+    + [Trip { lease_floor: 2, purpose: :arriving, to: 2, outcome: :rode([ride]) }]
   accounts = roll_of(tower, [(2, :law)]).leases.map(lease => verdict.settle(lease, 0, trips))
 
   expect write(Statement { tower, trips, accounts, rent: 0, upkeep: 0 }, 2) == """

@@ -20,8 +20,9 @@ pub table Purpose | title: Str       | role: Role {
 // spent `stay` where their last trip took them.
 pub data Errand { purpose: Purpose, to: Floor, not_before: Duration = 0s, stay: Duration = 0s }
 
-// Everyone starts and ends the day on the ground. `tenant` is the floor that their lease begins on.
-pub data Person { tenant: Floor, errands: List<Errand> }
+// Everyone starts and ends the day on the ground. `lease_floor` is where their tenant's lease
+// begins.
+pub data Person { lease_floor: Floor, errands: List<Errand> }
 
 const lunch_length = 35m
 const meeting_length = 30m
@@ -107,7 +108,7 @@ pub spec fn comes_for(person: Person, floor: Int) -> Bool {
 spec fn is_filed_rightly(person: Person, roll: RentRoll) -> Bool {
   person.errands.size > 0
     and roll.leases.any(
-      lease => person.tenant == lease.floor
+      lease => person.lease_floor == lease.floor
         and lease.covers(person.errands[0].to)
         and keeps_hours(person, lease.tenant.habits)
     )
@@ -122,8 +123,8 @@ pub spec fn is_staffed(people: [Person], tower: Tower, lease: Lease, count: Int)
   }
 }
 
-pub spec fn has_someone_for(people: [Person], tenant: Int, floor: Int) -> Bool {
-  people.any(person => person.tenant == tenant and comes_for(person, floor))
+pub spec fn has_someone_for(people: [Person], lease_floor: Int, floor: Int) -> Bool {
+  people.any(person => person.lease_floor == lease_floor and comes_for(person, floor))
 }
 
 // The trip back from lunch has no hour of its own.
@@ -158,7 +159,7 @@ fn worker(
   lunch_floor: Floor?,
   meeting_floors: [Floor],
 ) -> Person {
-  claim result.tenant == lease.floor and comes_for(result, desk) and ends_at_home(result)
+  claim result.lease_floor == lease.floor and comes_for(result, desk) and ends_at_home(result)
 
   claim every errand in result.errands {
     errand.to == desk
@@ -189,17 +190,17 @@ fn worker(
 
   home_time = draw(edit rng, Around { time: arrival + habits.workday, spread: 20m })
   errands.push(Errand { purpose: :leaving, to: ground, not_before: home_time })
-  Person { tenant: lease.floor, errands }
+  Person { lease_floor: lease.floor, errands }
 }
 
 fn visitor(edit rng: Rng, lease: Lease, floor: Floor) -> Person {
-  claim result.tenant == lease.floor and comes_for(result, floor) and ends_at_home(result)
+  claim result.lease_floor == lease.floor and comes_for(result, floor) and ends_at_home(result)
   claim keeps_hours(result, lease.tenant.habits)
   claim every errand in result.errands { errand.to == floor or errand.to == ground }
 
   up = Errand { purpose: :visiting, to: floor, not_before: draw(edit rng, visiting_hours) }
   down = Errand { purpose: :visiting, to: ground, stay: draw(edit rng, visit_length) }
-  Person { tenant: lease.floor, errands: [up, down] }
+  Person { lease_floor: lease.floor, errands: [up, down] }
 }
 
 // Times near the middle are the likeliest.

@@ -2,8 +2,8 @@ import ./sample { every_floor, roll_of, tower_of, two_zones }
 import ./shaft { Model, Stops }
 import ./tenant { FloorCount, Habits, Tenant, Trade }
 
-fn errands(people: [Person], tenant: Floor, purpose: Purpose) -> List<Errand> {
-  own = people.filter(person => person.tenant == tenant)
+fn errands(people: [Person], lease_floor: Floor, purpose: Purpose) -> List<Errand> {
+  own = people.filter(person => person.lease_floor == lease_floor)
   own.flat_map(person => person.errands).filter(errand => errand.purpose == purpose)
 }
 
@@ -106,7 +106,7 @@ test "every floor's staff and visitors are filed under the lease's first floor" 
   var roll = RentRoll()
   roll.sign(Lease { tenant: Tenant { ..Tenant.typical("Voss", trade), floors }, floor: 2 }, tower)
   people = plan_day(tower, roll, 1)
-  expect people.all(person => person.tenant == 2)
+  expect people.all(person => person.lease_floor == 2)
 
   for i, bays in [17, 16, 19] {
     let_bays = if i < floors { bays } else { 0 }
@@ -191,7 +191,7 @@ test "a canteen serves 20 meals for each bay, and a trip there is the diner's em
 test "two tenants with the same habits don't move in step, or change each other's plans" {
   tower = tower_of(2, [(:local, every_floor(2))])
   both = plan_day(tower, roll_of(tower, [(1, :law), (2, :law)]), 1)
-  expect both.filter(person => person.tenant == 2)
+  expect both.filter(person => person.lease_floor == 2)
     == plan_day(tower, roll_of(tower, [(2, :law)]), 1)
   expect errands(both, 1, :arriving)[0].not_before != errands(both, 2, :arriving)[0].not_before
 }

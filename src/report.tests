@@ -8,7 +8,7 @@ import ./tower { Tower }
 fn crowd(floor: Floor, size: Size) -> List<Person> {
   up = Errand { purpose: :visiting, to: floor, not_before: 9h }
   List.filled(size, Person {
-    tenant: floor,
+    lease_floor: floor,
     errands: [up, Errand { purpose: :visiting, to: 0, stay: 1h }],
   })
 }

@@ -38,15 +38,17 @@ pub fn roll_of(tower: Tower, tenants: [(Floor, Trade)]) -> RentRoll {
   roll
 }
 
-pub fn trips_of(tenant: Floor, count: Size, time: Duration) -> List<Trip> {
-  call = Call { person: 0, from: 0, to: tenant, made_at: 9h }
+pub fn trips_of(floor: Floor, count: Size, time: Duration) -> List<Trip> {
+  call = Call { person: 0, from: 0, to: floor, made_at: 9h }
   ride = Ride { shaft: 0, call, boarded_at: 9h, arrived_at: 9h + time }
-  List.filled(count, Trip { tenant, purpose: :arriving, to: tenant, outcome: :rode([ride]) })
+  trip = Trip { lease_floor: floor, purpose: :arriving, to: floor, outcome: :rode([ride]) }
+  List.filled(count, trip)
 }
 
-pub fn walks_of(tenant: Floor, count: Size, time: Duration) -> List<Trip> {
+pub fn walks_of(floor: Floor, count: Size, time: Duration) -> List<Trip> {
   walk = Walk { person: 0, from: 0, began_at: 9h, arrived_at: 9h + time }
-  List.filled(count, Trip { tenant, purpose: :arriving, to: tenant, outcome: :walked(walk) })
+  trip = Trip { lease_floor: floor, purpose: :arriving, to: floor, outcome: :walked(walk) }
+  List.filled(count, trip)
 }
 
 // Generated towers are low, so that their shafts often meet.

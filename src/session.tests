@@ -431,7 +431,7 @@ test "whatever the player does, tenants shows the people who try to come in a tr
   // Those who have no way up are counted too, by the trip on which they're turned away.
   upward = session.game.trial().trips.filter(trip => trip.to != 0)
   for lease in copy session.game.roll.leases {
-    own = upward.filter(trip => trip.tenant == lease.floor)
+    own = upward.filter(trip => trip.lease_floor == lease.floor)
     staff = own.count(trip => trip.purpose == :arriving)
     visitors = own.count(trip => trip.purpose == :visiting)
     expect session.headcount(lease.address()) == ["{staff}", "{visitors}"]

@@ -22,15 +22,15 @@ pub fn is_slow(trip: Trip, patience: Duration) -> Bool {
 pub fn experience_of(lease: Lease, trips: [Trip]) -> Experience {
   // Every trip by the tenant's own people counts once, and nobody else's counts at all.
   claim result.made
-    == trips.count(trip => trip.tenant == lease.floor and trip.outcome is not :no_way)
+    == trips.count(trip => trip.lease_floor == lease.floor and trip.outcome is not :no_way)
   claim result.slow
-    == trips.count(trip => trip.tenant == lease.floor and is_slow(trip, lease.tenant.patience))
+    == trips.count(trip => trip.lease_floor == lease.floor and is_slow(trip, lease.tenant.patience))
   claim result.turned_away
-    == trips.count(trip => trip.tenant == lease.floor and trip.outcome is :no_way)
+    == trips.count(trip => trip.lease_floor == lease.floor and trip.outcome is :no_way)
 
   var experience = Experience {}
   for trip in trips {
-    if trip.tenant != lease.floor { continue }
+    if trip.lease_floor != lease.floor { continue }
 
     match trip.outcome {
       :rode(_) | :walked(_) => experience.made += 1
@@ -69,12 +69,12 @@ pub fn settle(lease: Lease, full_rent: Size, trips: [Trip]) -> Account {
   claim follows_the_rules(result, full_rent)
 
   // Nobody pays for a floor that their people couldn't reach, or stays on it.
-  claim if trips.any(trip => trip.tenant == lease.floor and trip.outcome is :no_way) {
+  claim if trips.any(trip => trip.lease_floor == lease.floor and trip.outcome is :no_way) {
     result.rent == 0 and result.verdict.leaves
   }
 
   // A tenant whose own trips all went well pays in full and stays, however others fared.
-  claim if trips.all(trip => trip.tenant != lease.floor or went_well(trip, lease)) {
+  claim if trips.all(trip => trip.lease_floor != lease.floor or went_well(trip, lease)) {
     result.rent == full_rent and not result.verdict.leaves
   }
 
@@ -111,7 +111,7 @@ spec fn went_well(trip: Trip, lease: Lease) -> Bool {
 
 // Wherever someone else's trip comes in the day, and however it went, it changes nothing.
 pub proof fn other_trips_are_ignored(lease: Lease, full_rent: Size, trips: [Trip], index: Size) {
-  require index < trips.size and trips[index].tenant != lease.floor
+  require index < trips.size and trips[index].lease_floor != lease.floor
   claim settle(lease, full_rent, trips)
     == settle(lease, full_rent, trips[..index] + trips[index + 1..])
 }

@@ -26,7 +26,7 @@ test "the neighbors' trips neither spoil a good day nor make up for a bad one" {
 }
 
 test "one person with no way up is enough" {
-  stranded = Trip { tenant: 3, purpose: :visiting, to: 3, outcome: :no_way }
+  stranded = Trip { lease_floor: 3, purpose: :visiting, to: 3, outcome: :no_way }
   expect judge(with_slow(0) + [stranded]) == (:shut_out, 0)
 }
 
