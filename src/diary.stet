@@ -11,8 +11,7 @@ import ./tower { Tower }
 import ./verdict
 
 pub fn write(statement: Statement, floor: Floor) -> Text {
-  account = statement.accounts.first_where(each => each.lease.covers(floor))
-    else return "Nobody rented that floor on that day.\n"
+  account = statement.account_for(floor) else return "Nobody rented that floor on that day.\n"
   lease = account.lease
   own = statement.trips.filter(trip => trip.lease_floor == lease.floor)
   patience = times.span(lease.tenant.patience)

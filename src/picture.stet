@@ -2,7 +2,7 @@
 import unicode
 import ./lease { RentRoll }
 import ./routes
-import ./shaft { Floor, Shaft, floor_name, ground }
+import ./shaft { Floor, Shaft, floor_name, ground, in_order_shown }
 import ./tower { Tower }
 
 pub fn draw(tower: Tower, roll: RentRoll) -> Text {
@@ -35,7 +35,7 @@ fn remarks(tower: Tower, floor: Floor, occupant: Str) -> Text {
 // Shafts that share no floor are drawn one above the other.
 fn stack_in_lanes(shafts: [Shaft]) -> List<List<Shaft>> {
   var lanes = List<List<Shaft>>()
-  for shaft in shafts.sorted_by(each => (each.bottom(), each.top(), each.number)) {
+  for shaft in in_order_shown(shafts) {
     match lanes.find_where(lane => lane.all(below => below.top() < shaft.bottom())) {
       some(index) => lanes[index].push(shaft)
       none => lanes.push([shaft])

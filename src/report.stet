@@ -3,7 +3,7 @@ import unicode
 import ./day
 import ./dispatch { Ride }
 import ./prices { dollars }
-import ./shaft { Floor, Shaft, floor_name }
+import ./shaft { Floor, Shaft, floor_name, in_order_shown }
 import ./statement { Statement }
 import ./times
 import ./verdict { Account, Experience, Verdict }
@@ -43,8 +43,7 @@ fn waits(rides: [Ride]) -> List<Text> {
 fn tenancy(statement: Statement, floor: Floor) -> List<Text> {
   if floor == shaft.ground { return [] }
 
-  account =
-    statement.accounts.first_where(each => each.lease.covers(floor)) else return ["(vacant)"]
+  account = statement.account_for(floor) else return ["(vacant)"]
   if floor != account.lease.top() { return ["  \""] }
   [
     account.lease.tenant.name,
@@ -71,7 +70,7 @@ fn shafts(all: [Shaft], rides: [Ride]) -> Text {
   if all.is_empty() { return "" }
 
   var rows: List<List<Text>> = [["Shaft", "Car", "Stops", "Riders", "Avg wait", "Longest"]]
-  for shaft in all.sorted_by(each => (each.bottom(), each.top(), each.number)) {
+  for shaft in in_order_shown(all) {
     carried = rides.filter(ride => ride.shaft == shaft.number)
     rows.push([shaft.name(), shaft.model.name, shaft.stop_list()] + waits(carried))
   }

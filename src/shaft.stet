@@ -40,6 +40,12 @@ pub fn Shaft.bays_on(self, floor: Floor) -> Size {
   if @passes(floor) { @model.bays } else { 0 }
 }
 
+// The picture and the statement both show shafts in this order, so that a bank of like cars stays
+// together.
+pub fn in_order_shown(shafts: [Shaft]) -> List<Shaft> {
+  shafts.sorted_by(shaft => (shaft.bottom(), shaft.top(), shaft.number))
+}
+
 // Writes the stops as the player would type them.
 pub fn Shaft.stop_list(self) -> Text {
   var text = ""

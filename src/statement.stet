@@ -16,6 +16,11 @@ pub data Statement {
   upkeep: Size,
 }
 
+// Returns the account of the tenant who rented this floor that day.
+pub fn Statement.account_for(self, floor: Floor) -> read Account? {
+  @accounts.first_where(account => account.lease.covers(floor))
+}
+
 pub fn draw_up(tower: Tower, roll: RentRoll, day_seed: Int) -> Statement {
   proved require roll.has_space_in(tower)
 
