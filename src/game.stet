@@ -150,7 +150,7 @@ fn Game.carry_out(edit self, order: Order) -> Size {
 fn Game.build(edit self, floors: Size) -> Size {
   var cost: Size = 0
   for _ in 0..floors {
-    @tower.add_floors(1)
+    @tower.add_floor()
     cost += prices.floor_cost(@tower.height)
 
     // The player can ask for any number of floors, so stop as soon as the money runs out.

@@ -30,7 +30,7 @@ const meeting_time = Around { time: 15h, spread: 1h }
 const percent_in_meetings = 30
 const visiting_hours = Around { time: 13h, spread: 4h }
 const visit_length = Around { time: 40m, spread: 20m }
-pub const diners_per_bay = 20
+const diners_per_bay = 20
 
 pub fn plan_day(tower: Tower, roll: RentRoll, seed: Int) -> List<Person> {
   // Everyone is filed under the tenant who rents the floor that they came for, keeps that tenant's

@@ -45,7 +45,7 @@ pub fn Tower.free_bays(self, floor: Floor) -> Int {
   floor_bays - used_bays(@shafts, @lobbies, floor)
 }
 
-pub fn Tower.add_floors(edit self, count: Size) { @height += count }
+pub fn Tower.add_floor(edit self) { @height += 1 }
 
 pub fn Tower.add_shaft(edit self, take shaft: Shaft) {
   proved require @shafts.all(other => other.number != shaft.number)

@@ -25,7 +25,7 @@ test "a shaft can't pass a full floor, or the roof" {
   expect tower.add(:local, [0, 5]) fails :no_room(2)
   expect tower.add(:local, [4, 6]) fails :no_such_floor(6)
 
-  tower.add_floors(1)
+  tower.add_floor()
   tower.add(:local, [4, 6])
   expect tower.free_by_floor() == [20, 20, 0, 0, 19, 19, 19]
 }
