@@ -59,9 +59,6 @@ pub fn Car.board(edit self, call: Call, now: Duration) -> Bool {
 
 pub fn Car.let_out(edit self) -> List<Rider> {
   // People get out at their own floor and no other, and nobody vanishes.
-  claim every rider in result { rider.call.to == @floor }
-  claim every rider in @riders { rider.call.to != @floor }
-  claim result.size + @riders.size == (old @riders).size
   claim result == (old @riders).filter(rider => rider.call.to == @floor)
   claim @riders == (old @riders).filter(rider => rider.call.to != @floor)
   claim @shaft == old @shaft and @floor == old @floor

@@ -311,7 +311,8 @@ fn Game.act_on(edit self, account: Account) {
 fn next_reputation(stars: Stars, accounts: [Account]) -> Stars {
   claim result == stars_earned(stars, accounts)
 
-  // Grumbling alone never costs a star.
+  // Grumbling alone never costs a star. That follows from today's `stars_earned`, and is kept to
+  // catch a bad rule that was written there too.
   claim if accounts.all(account => account.verdict is :content | :grumbling) { result >= stars }
 
   if not accounts.is_empty() and accounts.all(account => account.verdict == :content) {

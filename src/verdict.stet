@@ -64,9 +64,13 @@ pub fn Experience.verdict(self, was_grumbling: Bool) -> Verdict {
 pub data Account { lease: Lease, experience: Experience, verdict: Verdict, rent: Size }
 
 pub fn settle(lease: Lease, full_rent: Size, trips: [Trip]) -> Account {
-  claim result.lease == lease and result.rent <= full_rent
-  claim result.experience == experience_of(lease, trips)
+  claim result.lease == lease and result.experience == experience_of(lease, trips)
   claim follows_the_rules(result, full_rent)
+
+  // The rest follow from today's rules. They're kept because they name the harms without using the
+  // rules' figures, so they'd catch a bad rule that was written into `follows_the_rules` too.
+  // Nobody is overcharged.
+  claim result.rent <= full_rent
 
   // Nobody pays for a floor that their people couldn't reach, or stays on it.
   claim if trips.any(trip => trip.lease_floor == lease.floor and trip.outcome is :no_way) {
