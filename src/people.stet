@@ -1,8 +1,7 @@
 // Turns each tenant's habits into its people's plans for one day.
 import random { Rng }
-import ./landing { nobody_waiting }
+import ./canteens { Canteens }
 import ./lease { Lease, RentRoll }
-import ./reckoning { Reckoner }
 import ./routes { Role }
 import ./shaft { Floor, ground }
 import ./tenant { Around, Habits }
@@ -30,7 +29,6 @@ const meeting_time = Around { time: 15h, spread: 1h }
 const percent_in_meetings = 30
 const visiting_hours = Around { time: 13h, spread: 4h }
 const visit_length = Around { time: 40m, spread: 20m }
-const diners_per_bay = 20
 
 pub fn plan_day(tower: Tower, roll: RentRoll, seed: Int) -> List<Person> {
   // Everyone is filed under the tenant who rents the floor that they came for, keeps that tenant's
@@ -43,7 +41,7 @@ pub fn plan_day(tower: Tower, roll: RentRoll, seed: Int) -> List<Person> {
   // A floor with no way from the street draws nobody but its own people, who are turned away.
   claim every person in result { goes_only_where_open(person, tower) }
 
-  var people = List<Person>(), meals = canteen_meals(tower, roll)
+  var people = List<Person>(), canteens = Canteens(tower, roll)
   leases = roll.leases.sorted_by(each => each.floor)
   for done, lease in leases {
     invariant every earlier in leases[..done] {
@@ -56,7 +54,7 @@ pub fn plan_day(tower: Tower, roll: RentRoll, seed: Int) -> List<Person> {
     prove are_open(open_floors, tower)
     spec before_lease = people
     for level, floor in lease.floors() {
-      invariant are_open(meals.keys(), tower)
+      invariant canteens.tower == tower
       invariant before_lease.is_prefix_of(people)
       invariant is_staffed(people, tower, lease, level)
 
@@ -64,17 +62,17 @@ pub fn plan_day(tower: Tower, roll: RentRoll, seed: Int) -> List<Person> {
       prove roll.leases.has(lease) and lease.covers(floor)
       bays = tower.free_bays(floor)
       meeting_floors = open_floors.filter(other => other != floor)
-      canteens = canteens_near(tower, floor, meals.keys())
-      prove are_open(canteens, tower) and are_open(meeting_floors, tower)
+      lunch_choices = canteens.choices_from(floor)
+      prove are_open(meeting_floors, tower)
       for hired in 0..lease.tenant.staff_in(bays) {
         invariant every each in people { goes_only_where_open(each, tower) }
         invariant every each in people { is_filed_rightly(each, roll) and ends_at_home(each) }
-        invariant are_open(meals.keys(), tower)
+        invariant canteens.tower == tower
         invariant hired == 0 or has_someone_for(people, lease.floor, floor)
 
         goes_out = rng.below(100) < lease.tenant.habits.percent_out_to_lunch
         lunch_floor = if goes_out and open_floors.has(floor) {
-          some(book_lunch(edit meals, canteens))
+          some(canteens.book_lunch(lunch_choices))
         } else {
           none
         }
@@ -213,40 +211,4 @@ fn draw(edit rng: Rng, around: Around) -> Duration {
 
 spec fn is_near(time: Duration, around: Around) -> Bool {
   around.time - around.spread <= time <= around.time + around.spread
-}
-
-// Returns the day's meals, by the floor of the canteen that serves them. One with no way from the
-// street has no staff in, and serves none.
-fn canteen_meals(tower: Tower, roll: RentRoll) -> Map<Floor, Int> {
-  claim are_open(result.keys(), tower)
-
-  canteens = roll.leases.filter(
-    lease => lease.tenant.trade == :canteen and routes.is_reachable(tower, lease.floor)
-  )
-  Map.of(canteens, lease => (lease.floor, diners_per_bay * tower.free_bays(lease.floor)))
-}
-
-// Returns the canteens that are quicker to reach from this desk than the street is, quickest first.
-fn canteens_near(tower: Tower, desk: Floor, canteens: [Floor]) -> List<Floor> {
-  claim every floor in result { canteens.has(floor) }
-
-  landings = nobody_waiting(tower)
-  var reckoner = Reckoner(tower), near = List<(Size, Floor)>()
-  to_street = routes.choose(edit reckoner, landings, :staff, desk, ground) else return []
-  for floor in canteens.filter(each => each != desk) {
-    route = routes.choose(edit reckoner, landings, :staff, desk, floor) else continue
-    if route.seconds < to_street.seconds { near.push((route.seconds, floor)) }
-  }
-
-  near.sorted().map(((_, floor)) => floor)
-}
-
-// People eat in the first of these canteens that has a meal left, or else in the street.
-fn book_lunch(edit meals: Map<Floor, Int>, canteens: [Floor]) -> Floor {
-  claim result == ground or canteens.has(result)
-  claim meals.keys() == (old meals).keys()
-
-  floor = canteens.first_where(each => meals[each] > 0) else return ground
-  meals[floor] -= 1
-  floor
 }
