@@ -41,113 +41,59 @@ pub fn plan_day(tower: Tower, roll: RentRoll, seed: Int) -> List<Person> {
   // A floor with no way from the street draws nobody but its own people, who are turned away.
   claim every person in result { goes_only_where_open(person, tower) }
 
+  // The lower floors go first, and so get the canteens' meals first.
   var people = List<Person>(), canteens = Canteens(tower, roll)
-  leases = roll.leases.sorted_by(each => each.floor)
-  for done, lease in leases {
-    invariant every earlier in leases[..done] {
-      is_staffed(people, tower, earlier, earlier.tenant.floors)
-    }
-
-    // With a generator each, signing one tenant doesn't change when another's people turn up.
-    var rng = random.stream(seed, lease.floor)
-    open_floors = lease.floors().filter(floor => routes.is_reachable(tower, floor))
-    prove are_open(open_floors, tower)
-    spec before_lease = people
-    for level, floor in lease.floors() {
-      invariant canteens.tower == tower
-      invariant before_lease.is_prefix_of(people)
-      invariant is_staffed(people, tower, lease, level)
-
-      spec before_floor = people
-      prove roll.leases.has(lease) and lease.covers(floor)
-      bays = tower.free_bays(floor)
-      meeting_floors = open_floors.filter(other => other != floor)
-      lunch_choices = canteens.choices_from(floor)
-      prove are_open(meeting_floors, tower)
-      for hired in 0..lease.tenant.staff_in(bays) {
-        invariant every each in people { goes_only_where_open(each, tower) }
-        invariant every each in people { is_filed_rightly(each, roll) and ends_at_home(each) }
-        invariant canteens.tower == tower
-        invariant hired == 0 or has_someone_for(people, lease.floor, floor)
-
-        goes_out = rng.below(100) < lease.tenant.habits.percent_out_to_lunch
-        lunch_floor = if goes_out and open_floors.has(floor) {
-          some(canteens.book_lunch(lunch_choices))
-        } else {
-          none
-        }
-
-        person = worker(edit rng, lease, floor, lunch_floor, meeting_floors)
-        prove goes_only_where_open(person, tower)
-        prove is_filed_rightly(person, roll) and ends_at_home(person)
-        people.push(person)
-      }
-
-      for _ in 0..lease.tenant.visitors_to(bays) {
-        invariant every each in people { goes_only_where_open(each, tower) }
-        invariant every each in people { is_filed_rightly(each, roll) and ends_at_home(each) }
-        invariant before_floor.is_prefix_of(people)
-        invariant bays == 0 or has_someone_for(people, lease.floor, floor)
-
-        person = visitor(edit rng, lease, floor)
-        prove is_filed_rightly(person, roll) and ends_at_home(person)
-        people.push(person)
-      }
-    }
+  for lease in roll.leases.sorted_by(each => each.floor) {
+    people += plan_tenant(edit canteens, tower, lease, seed)
   }
 
   people
 }
 
-pub spec fn comes_for(person: Person, floor: Int) -> Bool {
-  person.errands.size > 0 and person.errands[0].to == floor
-}
+// Returns one tenant's people, floor by floor.
+fn plan_tenant(edit canteens: Canteens, tower: Tower, lease: Lease, seed: Int) -> List<Person> {
+  proved require canteens.tower == tower
+  claim are_well_planned(result, lease, tower)
+  claim is_staffed(result, tower, lease, lease.tenant.floors)
 
-spec fn is_filed_rightly(person: Person, roll: RentRoll) -> Bool {
-  person.errands.size > 0
-    and roll.leases.any(
-      lease => person.lease_floor == lease.floor
-        and lease.covers(person.errands[0].to)
-        and keeps_hours(person, lease.tenant.habits)
-    )
-}
+  // With a generator each, signing one tenant doesn't change when another's people turn up.
+  var rng = random.stream(seed, lease.floor), people = List<Person>()
+  open_floors = lease.floors().filter(floor => routes.is_reachable(tower, floor))
+  for level, floor in lease.floors() {
+    invariant is_staffed(people, tower, lease, level)
 
-// Says whether the tenant has someone on each of its lowest `count` floors that has room.
-pub spec fn is_staffed(people: [Person], tower: Tower, lease: Lease, count: Int) -> Bool {
-  every floor: Floor {
-    if lease.floor <= floor < lease.floor + count and tower.free_bays(floor) > 0 {
-      has_someone_for(people, lease.floor, floor)
-    }
+    bays = tower.free_bays(floor)
+    people += plan_staff(edit rng, edit canteens, lease, floor, bays, open_floors)
+    people += plan_visitors(edit rng, lease, floor, bays)
   }
+
+  people
 }
 
-pub spec fn has_someone_for(people: [Person], lease_floor: Int, floor: Int) -> Bool {
-  people.any(person => person.lease_floor == lease_floor and comes_for(person, floor))
-}
+// Returns the staff of one floor. `open_floors` are those of their employer's that have a way from
+// the street.
+fn plan_staff(
+  edit rng: Rng,
+  edit canteens: Canteens,
+  lease: Lease,
+  desk: Floor,
+  bays: Int,
+  open_floors: [Floor],
+) -> List<Person> {
+  proved require lease.covers(desk) and are_open(open_floors, canteens.tower)
+  claim are_well_planned(result, lease, canteens.tower)
+  claim if bays > 0 { has_someone_for(result, lease.floor, desk) }
 
-// The trip back from lunch has no hour of its own.
-spec fn keeps_hours(person: Person, habits: Habits) -> Bool {
-  every errand in person.errands {
-    match errand.purpose {
-      :arriving => is_near(errand.not_before, habits.arrival)
-      :lunch => comes_for(person, errand.to) or is_near(errand.not_before, habits.lunch)
-      else => true
-    }
+  meeting_floors = open_floors.filter(other => other != desk)
+  lunch_choices = canteens.choices_from(desk)
+  var staff = List<Person>()
+  for _ in 0..lease.tenant.staff_in(bays) {
+    goes_out = rng.below(100) < lease.tenant.habits.percent_out_to_lunch and open_floors.has(desk)
+    lunch_floor = if goes_out { some(canteens.book_lunch(lunch_choices)) } else { none }
+    staff.push(worker(edit rng, lease, desk, lunch_floor, meeting_floors))
   }
-}
 
-spec fn goes_only_where_open(person: Person, tower: Tower) -> Bool {
-  every errand in person.errands {
-    comes_for(person, errand.to) or routes.has_way(tower, ground, errand.to)
-  }
-}
-
-spec fn are_open(floors: [Floor], tower: Tower) -> Bool {
-  every floor in floors { routes.has_way(tower, ground, floor) }
-}
-
-spec fn ends_at_home(person: Person) -> Bool {
-  person.errands.size > 0 and person.errands[person.errands.size - 1].to == ground
+  staff
 }
 
 fn worker(
@@ -191,6 +137,15 @@ fn worker(
   Person { lease_floor: lease.floor, errands }
 }
 
+fn plan_visitors(edit rng: Rng, lease: Lease, floor: Floor, bays: Int) -> List<Person> {
+  proved require lease.covers(floor)
+  claim every tower: Tower { are_well_planned(result, lease, tower) }
+
+  var visitors = List<Person>()
+  for _ in 0..lease.tenant.visitors_to(bays) { visitors.push(visitor(edit rng, lease, floor)) }
+  visitors
+}
+
 fn visitor(edit rng: Rng, lease: Lease, floor: Floor) -> Person {
   claim result.lease_floor == lease.floor and comes_for(result, floor) and ends_at_home(result)
   claim keeps_hours(result, lease.tenant.habits)
@@ -207,6 +162,66 @@ fn draw(edit rng: Rng, around: Around) -> Duration {
 
   spread = around.spread.seconds()
   around.time + 1s * (rng.between(0, spread) - rng.between(0, spread))
+}
+
+pub spec fn comes_for(person: Person, floor: Int) -> Bool {
+  person.errands.size > 0 and person.errands[0].to == floor
+}
+
+spec fn is_filed_rightly(person: Person, roll: RentRoll) -> Bool {
+  roll.leases.any(lease => belongs_to(person, lease))
+}
+
+spec fn belongs_to(person: Person, lease: Lease) -> Bool {
+  person.errands.size > 0
+    and person.lease_floor == lease.floor
+    and lease.covers(person.errands[0].to)
+    and keeps_hours(person, lease.tenant.habits)
+}
+
+// What `plan_day` claims of each person, for some of one tenant's people.
+spec fn are_well_planned(people: [Person], lease: Lease, tower: Tower) -> Bool {
+  every person in people {
+    belongs_to(person, lease) and ends_at_home(person) and goes_only_where_open(person, tower)
+  }
+}
+
+// Says whether the tenant has someone on each of its lowest `count` floors that has room.
+pub spec fn is_staffed(people: [Person], tower: Tower, lease: Lease, count: Int) -> Bool {
+  every floor: Floor {
+    if lease.floor <= floor < lease.floor + count and tower.free_bays(floor) > 0 {
+      has_someone_for(people, lease.floor, floor)
+    }
+  }
+}
+
+pub spec fn has_someone_for(people: [Person], lease_floor: Int, floor: Int) -> Bool {
+  people.any(person => person.lease_floor == lease_floor and comes_for(person, floor))
+}
+
+// The trip back from lunch has no hour of its own.
+spec fn keeps_hours(person: Person, habits: Habits) -> Bool {
+  every errand in person.errands {
+    match errand.purpose {
+      :arriving => is_near(errand.not_before, habits.arrival)
+      :lunch => comes_for(person, errand.to) or is_near(errand.not_before, habits.lunch)
+      else => true
+    }
+  }
+}
+
+spec fn goes_only_where_open(person: Person, tower: Tower) -> Bool {
+  every errand in person.errands {
+    comes_for(person, errand.to) or routes.has_way(tower, ground, errand.to)
+  }
+}
+
+spec fn are_open(floors: [Floor], tower: Tower) -> Bool {
+  every floor in floors { routes.has_way(tower, ground, floor) }
+}
+
+spec fn ends_at_home(person: Person) -> Bool {
+  person.errands.size > 0 and person.errands[person.errands.size - 1].to == ground
 }
 
 spec fn is_near(time: Duration, around: Around) -> Bool {
