@@ -29,6 +29,10 @@ pub fn Car.new(shaft: Shaft) -> Car {
 
 pub fn Car.is_full(self) -> Bool { @riders.size >= @shaft.model.capacity }
 
+pub fn Car.has_rider_for(self, floor: Floor) -> Bool {
+  @riders.any(rider => rider.call.to == floor)
+}
+
 // Returns the places that will be free once the people for this floor have got out.
 pub fn Car.room(self) -> Int {
   @shaft.model.capacity - @riders.count(rider => rider.call.to != @floor)

@@ -1,5 +1,8 @@
 // Runs the cars. Each sweeps up and then down, picks up the people who are going its way, and
-// leaves alone the calls that another car is about to answer.
+// leaves alone the calls that another car is about to answer. The lines that are marked as
+// shortcuts only save time.
+part dispatch_shortcuts
+
 import ./car { Call, Car, Rider }
 import ./landing { Direction, Landing, nobody_waiting }
 import ./shaft { Floor, Shaft }
@@ -35,7 +38,7 @@ type Elevator {
   heading: Direction = :up,
   busy_until: Duration = 0s,
   has_doors_open: Bool = false,
-  is_parked: Bool = false,  // it's empty and nobody is waiting for it, so it needs no turns
+  is_parked: Bool = false,  // shortcut
 }
 
 pub type Dispatcher {
@@ -70,11 +73,7 @@ pub fn Dispatcher.add_call(edit self, call: Call) {
   }
 
   @landings[call.from].join(call)
-  for edit elevator in @elevators {
-    if elevator.is_parked and elevator.car.shaft.joins(call.from, call.to) {
-      elevator.is_parked = false
-    }
-  }
+  @unpark_cars_for(call)  // shortcut
 }
 
 // Returns when a car will next finish what it's doing, or none if they're all idle.
@@ -111,6 +110,7 @@ pub fn Dispatcher.advance(edit self, now: Duration) -> List<Ride> {
     index = free.remove(free.find_where(each => @has_pickup_here(@elevators[each], now)) else 0)
     number = @elevators[index].car.shaft.number
     leaving = @operate(index, now)
+    @park_if_idle(index)  // shortcut
     spec before = rides
     for done, rider in leaving {
       invariant every call: Call {
@@ -134,7 +134,8 @@ pub fn Dispatcher.advance(edit self, now: Duration) -> List<Ride> {
 fn Dispatcher.free_cars(self, now: Duration) -> List<Size> {
   var free = List<Size>()
   for index, elevator in @elevators {
-    if elevator.busy_until <= now and not elevator.is_parked { free.push(index) }
+    if elevator.is_parked { continue }  // shortcut
+    if elevator.busy_until <= now { free.push(index) }
   }
 
   free
@@ -143,11 +144,9 @@ fn Dispatcher.free_cars(self, now: Duration) -> List<Size> {
 fn Dispatcher.has_pickup_here(self, elevator: Elevator, now: Duration) -> Bool {
   floor = elevator.car.floor
   if @landings[floor].queue.is_empty() { return false }
+  if @has_no_business_on(elevator.car, floor) { return false }  // shortcut
 
-  // Finding the next stop is slow, and it can't be here unless someone could get in or out.
-  has_business = @landings[floor].has_caller_for(elevator.car.shaft)
-    or elevator.car.riders.any(rider => rider.call.to == floor)
-  has_business and @next_stop(elevator, now)?.floor == floor
+  @next_stop(elevator, now)?.floor == floor
 }
 
 // Returns the people who got out.
@@ -174,8 +173,6 @@ fn Dispatcher.operate(edit self, index: Size, now: Duration) -> List<Rider> {
     elevator.depart(next, now)
   } else {
     elevator.rest(now)
-    shaft = elevator.car.shaft
-    elevator.is_parked = not shaft.stops.any(floor => @landings[floor].has_caller_for(shaft))
   }
 
   leaving
@@ -242,7 +239,7 @@ fn Dispatcher.next_stop(self, elevator: Elevator, now: Duration) -> Stop? {
       Stop { floor: stops[round_trip - place], heading: :down }
     }
 
-    if elevator.car.riders.any(rider => rider.call.to == stop.floor) { return stop }
+    if elevator.car.has_rider_for(stop.floor) { return stop }
     if not elevator.car.is_full() and @has_open_call(elevator, stop, now) { return stop }
   }
 
@@ -251,29 +248,27 @@ fn Dispatcher.next_stop(self, elevator: Elevator, now: Duration) -> Stop? {
 
 // Says whether someone at the stop could use this car, and won't fit in one that's on its way.
 fn Dispatcher.has_open_call(self, elevator: Elevator, stop: Stop, now: Duration) -> Bool {
-  landing = @landings[stop.floor]
-  if landing.queue.is_empty() { return false }
+  if @has_no_caller(elevator.car, stop) { return false }  // shortcut
 
-  // A jammed queue holds thousands, and most of them want floors that none of these cars serves.
-  if landing.tally.waiting_for(elevator.car.shaft, stop.floor, stop.heading) == 0 { return false }
-
-  var coming = @cars_coming(elevator, stop, now), has_no_car = List.filled(@landings.size, false)
-  for call in landing.queue {
-    if has_no_car[call.to] or not stop.heading.leads(call.from, call.to) { continue }
-
-    other = coming.find_where(
-      each => each.room > 0 and @elevators[each.index].car.shaft.stops.has(call.to)
-    )
-    if other is some(at) {
-      coming[at].room -= 1
-    } else if elevator.car.shaft.stops.has(call.to) {
-      return true
-    } else {
-      has_no_car[call.to] = true
-    }
+  var coming = @cars_coming(elevator, stop, now)
+  var dead_ends = DeadEnds(@landings.size)  // shortcut
+  for call in @landings[stop.floor].queue {
+    if dead_ends.has(call.to) { continue }  // shortcut
+    if not stop.heading.leads(call.from, call.to) or @take_seat(edit coming, call) { continue }
+    if elevator.car.shaft.stops.has(call.to) { return true }
+    dead_ends.add(call.to)  // shortcut
   }
 
   false
+}
+
+// Counts the caller into the first of these cars that can take them. Returns false if none can.
+fn Dispatcher.take_seat(self, edit coming: List<Coming>, call: Call) -> Bool {
+  first = coming.find_where(
+    each => each.room > 0 and @elevators[each.index].car.shaft.stops.has(call.to)
+  ) else return false
+  coming[first].room -= 1
+  true
 }
 
 data Coming { index: Size, room: Int }

@@ -47,9 +47,10 @@ pub fn Landing.join(edit self, call: Call) {
   @tally.by_floor[call.to] += 1
 }
 
-// Says whether anyone here wants a floor where the car stops.
-pub fn Landing.has_caller_for(self, shaft: Shaft) -> Bool {
-  not @queue.is_empty() and shaft.stops.any(stop => @tally.bound_for(stop) > 0)
+// Says whether anyone here, on floor `from`, wants to ride this way to where the car stops.
+pub fn Landing.has_caller_for(self, shaft: Shaft, from: Floor, heading: Direction) -> Bool {
+  not @queue.is_empty()
+    and shaft.stops.any(stop => heading.leads(from, stop) and @tally.bound_for(stop) > 0)
 }
 
 // The tally gives the same count as going along the queue would.
