@@ -44,7 +44,7 @@ pub fn plan_day(tower: Tower, roll: RentRoll, seed: Int) -> List<Person> {
   // The lower floors go first, and so get the canteens' meals first.
   var people = List<Person>(), canteens = Canteens(tower, roll)
   for lease in roll.leases.sorted_by(each => each.floor) {
-    people += plan_tenant(edit canteens, tower, lease, seed)
+    people.append(plan_tenant(edit canteens, tower, lease, seed))
   }
 
   people
@@ -63,8 +63,8 @@ fn plan_tenant(edit canteens: Canteens, tower: Tower, lease: Lease, seed: Int) -
     invariant is_staffed(people, tower, lease, level)
 
     bays = tower.free_bays(floor)
-    people += plan_staff(edit rng, edit canteens, lease, floor, bays, open_floors)
-    people += plan_visitors(edit rng, lease, floor, bays)
+    people.append(plan_staff(edit rng, edit canteens, lease, floor, bays, open_floors))
+    people.append(plan_visitors(edit rng, lease, floor, bays))
   }
 
   people
