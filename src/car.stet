@@ -33,6 +33,9 @@ pub fn Car.has_rider_for(self, floor: Floor) -> Bool {
   @riders.any(rider => rider.call.to == floor)
 }
 
+// Says whether it has nobody to carry beyond this floor.
+pub fn Car.is_emptying(self) -> Bool { @riders.all(rider => rider.call.to == @floor) }
+
 // Returns the places that will be free once the people for this floor have got out.
 pub fn Car.room(self) -> Int {
   @shaft.model.capacity - @riders.count(rider => rider.call.to != @floor)

@@ -101,13 +101,15 @@ pub fn Dispatcher.advance(edit self, now: Duration) -> List<Ride> {
   var rides = List<Ride>()
   var free = @free_cars(now)
   while not free.is_empty() {
+    invariant @shafts() == (old self).shafts()
+    invariant every ride in rides { is_possible(ride, @shafts()) and ride.arrived_at == now }
+
     // Each car's turn only moves calls along, from a queue to a car and from a car to a ride.
     invariant every call: Call {
       @holds(call) + rides.count(ride => ride.call == call) == (old self).holds(call)
     }
 
-    // Those with someone to pick up go first, so that no other car sets off for the same person.
-    index = free.remove(free.find_where(each => @has_pickup_here(@elevators[each], now)) else 0)
+    index = free.remove(free.find_where(each => @goes_first(@elevators[each], now)) else 0)
     number = @elevators[index].car.shaft.number
     leaving = @operate(index, now)
     @park_if_idle(index)  // shortcut
@@ -141,7 +143,9 @@ fn Dispatcher.free_cars(self, now: Duration) -> List<Size> {
   free
 }
 
-fn Dispatcher.has_pickup_here(self, elevator: Elevator, now: Duration) -> Bool {
+// A car that's stopping where someone is waiting has its turn before the rest, so that no other
+// sets off for a person whom it takes. That goes for one that's only there to let someone out, too.
+fn Dispatcher.goes_first(self, elevator: Elevator, now: Duration) -> Bool {
   floor = elevator.car.floor
   if @landings[floor].queue.is_empty() { return false }
   if @has_no_business_on(elevator.car, floor) { return false }  // shortcut
@@ -149,7 +153,8 @@ fn Dispatcher.has_pickup_here(self, elevator: Elevator, now: Duration) -> Bool {
   @next_stop(elevator, now)?.floor == floor
 }
 
-// Returns the people who got out.
+// Gives the car one turn, in which people get out and in, and it's given its next thing to do.
+// Returns those who got out.
 fn Dispatcher.operate(edit self, index: Size, now: Duration) -> List<Rider> {
   claim @shafts() == (old self).shafts()
   claim every rider in result { serves(@shafts()[index], rider.call) }
@@ -158,34 +163,27 @@ fn Dispatcher.operate(edit self, index: Size, now: Duration) -> List<Rider> {
   }
 
   leaving = @elevators[index].car.let_out()
-  stop = @next_stop(@elevators[index], now)
+  next = @next_stop(@elevators[index], now)
   edit elevator = @elevators[index]
-  if stop is some(next) and next.floor == elevator.car.floor { elevator.heading = next.heading }
-
-  var moved = leaving.size
-  if stop?.floor == elevator.car.floor {
-    moved += elevator.load(edit @landings[elevator.car.floor], now)
-  }
-
-  if moved > 0 {
-    elevator.hold_doors(moved, now)
-  } else if stop is some(next) {
-    elevator.depart(next, now)
+  boarded = if next is some(stop) and stop.floor == elevator.car.floor {
+    elevator.load(edit @landings[stop.floor], stop.heading, now)
   } else {
-    elevator.rest(now)
+    0
   }
 
+  elevator.carry_on(leaving.size + boarded, next, now)
   leaving
 }
 
-// Returns how many got in.
-fn Elevator.load(edit self, edit landing: Landing, now: Duration) -> Size {
+// Turns the car this way, and takes in those who are going its way. Returns how many got in.
+fn Elevator.load(edit self, edit landing: Landing, heading: Direction, now: Duration) -> Size {
   claim @car.shaft == old @car.shaft
   claim every call: Call {
     @holds(call) + landing.queue.count(each => each == call)
       == (old self).holds(call) + (old landing).queue.count(each => each == call)
   }
 
+  @heading = heading
   var left = Landing()
   for call in landing.queue {
     if not (@heading.leads(call.from, call.to) and @car.board(call, now)) { left.join(call) }
@@ -194,6 +192,19 @@ fn Elevator.load(edit self, edit landing: Landing, now: Duration) -> Size {
   boarded = landing.queue.size - left.queue.size
   landing = left
   boarded
+}
+
+// `people` is how many have just got in or out.
+fn Elevator.carry_on(edit self, people: Size, next: Stop?, now: Duration) {
+  proved require if next is some(stop) { @car.shaft.stops.has(stop.floor) }
+
+  if people > 0 {
+    @hold_doors(people, now)
+  } else if next is some(stop) {
+    @depart(stop, now)
+  } else {
+    @rest(now)
+  }
 }
 
 fn Elevator.hold_doors(edit self, people: Size, now: Duration) {
@@ -289,12 +300,15 @@ fn Dispatcher.cars_coming(self, elevator: Elevator, stop: Stop, now: Duration) -
   coming
 }
 
-// Says whether the car is at the stop or on its way there, and will leave it the right way. One
-// with nobody to carry further turns round for a lone caller, but another call could draw it on.
+// Says whether the car is at the stop or on its way there, and will leave it the right way.
 fn Dispatcher.will_answer(self, elevator: Elevator, stop: Stop) -> Bool {
-  if elevator.car.floor != stop.floor { return false }
-  if elevator.heading == stop.heading { return true }
-
-  elevator.car.riders.all(rider => rider.call.to == stop.floor)
-    and @landings.sum(landing => landing.queue.size) == 1
+  elevator.car.floor == stop.floor
+    and (elevator.heading == stop.heading or @can_turn_round(elevator.car))
 }
+
+// A car with nobody to carry further turns round for a lone caller. With several waiting, another
+// call could draw it on.
+fn Dispatcher.can_turn_round(self, car: Car) -> Bool { car.is_emptying() and @has_lone_caller() }
+
+// Says whether just one person is waiting in the whole tower.
+fn Dispatcher.has_lone_caller(self) -> Bool { @landings.sum(landing => landing.queue.size) == 1 }

@@ -19,6 +19,9 @@ fn Dispatcher.has_no_business_on(self, car: Car, floor: Floor) -> Bool {
 // A car that has shut its doors and has no business anywhere would do nothing with a turn, so it
 // gets none until someone calls it.
 fn Dispatcher.park_if_idle(edit self, index: Size) {
+  claim @shafts() == (old self).shafts()
+  claim every call: Call { @holds(call) == (old self).holds(call) }
+
   elevator = @elevators[index]
   car = elevator.car
   if elevator.has_doors_open or not car.riders.is_empty() { return }
