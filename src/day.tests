@@ -3,9 +3,11 @@ import ./audit { audit_rides }
 import ./lease { Lease, RentRoll }
 import ./people { Errand, plan_day }
 import ./plain_routes
-import ./sample { SampleTower, Upstairs, every_floor, sample_height, tower_of, two_zones }
+import ./sample {
+  SampleTower, Upstairs, every_floor, lease_of, roll_of, sample_height, tower_of, two_zones,
+}
 import ./shaft { Model, Shaft, Stops }
-import ./tenant { FloorCount, Tenant, Trade }
+import ./tenant { FloorCount, Trade }
 
 fn commuter(floor: Floor, stay: Duration) -> Person {
   up = Errand { purpose: :arriving, to: floor, not_before: 9h }
@@ -95,17 +97,16 @@ fn floors_with_a_way(tower: Tower) -> Set<Floor> {
   found
 }
 
-// Signs each tenant that there's still room for.
-fn let_floors(tower: Tower, tenants: [(Upstairs, Trade, FloorCount)]) -> RentRoll {
-  var roll = RentRoll()
-  for (floor, trade, floors) in tenants {
-    lease = Lease { tenant: Tenant { ..Tenant.typical("Voss", trade), floors }, floor }
-    if lease.top() <= sample_height and lease.floors().all(each => roll.on_floor(each) is none) {
-      roll.sign(lease, tower)
+// Leaves out each lease that would go through the roof, or share a floor with an earlier one.
+fn those_that_fit(leases: [Lease]) -> List<Lease> {
+  var kept = List<Lease>()
+  for lease in leases.filter(each => each.top() <= sample_height) {
+    if kept.all(other => other.top() < lease.floor or lease.top() < other.floor) {
+      kept.push(lease)
     }
   }
 
-  roll
+  kept
 }
 
 test "everyone with a way to their floor makes each of their own trips, and gets home" (
@@ -114,11 +115,12 @@ test "everyone with a way to their floor makes each of their own trips, and gets
   seed: u8,
 ) {
   tower = sample.build()
-  check_day(tower, plan_day(tower, let_floors(tower, tenants), seed))
+  leases = tenants.map(((floor, trade, floors)) => lease_of(floor, trade, floors))
+  check_day(tower, plan_day(tower, roll_of(tower, those_that_fit(leases)), seed))
 }
 
 test "so does everyone in a full, tall tower with many cars and lobbies" (seed: u32) {
-  var rng = random.new(seed), tower = Tower(24), roll = RentRoll()
+  var rng = random.new(seed), tower = Tower(24)
   changes = [ground] + rng.sample(every_floor(24)[1..], 4)
   for floor in changes[1..] { tower.add_lobby(floor) }
 
@@ -129,13 +131,10 @@ test "so does everyone in a full, tall tower with many cars and lobbies" (seed: 
     tower.add_shaft(Shaft { number, model, stops }) catch :no_room(_) {}
   }
 
-  for floor in 1..=24 {
-    trade = Trade.all[rng.below(Trade.all.size)]
-    if tower.free_bays(floor) == 0 { continue }
-    roll.sign(Lease { tenant: Tenant.typical("Voss", trade), floor }, tower)
-  }
-
-  check_day(tower, plan_day(tower, roll, seed))
+  leases = every_floor(24)[1..]
+    .filter(floor => tower.free_bays(floor) > 0)
+    .map(floor => lease_of(floor, Trade.all[rng.below(Trade.all.size)]))
+  check_day(tower, plan_day(tower, roll_of(tower, leases), seed))
 }
 
 fn check_day(tower: Tower, people: [Person]) {
@@ -245,13 +244,10 @@ test "a trip to a canteen always reckons quicker than the same person's trip to 
   canteens: (Upstairs, Upstairs),
 ) {
   tower = sample.build()
-  var tenants: List<(Upstairs, Trade, FloorCount)> = [
-    (canteens.0, :canteen, 1),
-    (canteens.1, :canteen, 1),
-  ]
-  for floor in 1..=sample_height { tenants.push((floor, :studio, 1)) }
+  var leases: List<Lease> = [lease_of(canteens.0, :canteen), lease_of(canteens.1, :canteen)]
+  for floor in 1..=sample_height { leases.push(lease_of(floor, :studio)) }
 
-  for trip in play(tower, plan_day(tower, let_floors(tower, tenants), 1)) {
+  for trip in play(tower, plan_day(tower, roll_of(tower, those_that_fit(leases)), 1)) {
     if trip.purpose != :lunch or trip.to == ground or trip.to == trip.lease_floor { continue }
 
     [to_canteen, to_street] = [trip.to, ground].filter_map(
@@ -286,15 +282,19 @@ test "a tenant with no floor that can be reached makes no difference to anyone e
 
   tower = tower_of(sample_height, shafts, rng.sample(floors[1..], rng.below(2)))
 
-  var tenants = List<(Upstairs, Trade, FloorCount)>()
+  var leases = List<Lease>()
   for floor in 1..=sample_height {
     trade = Trade.all[rng.below(Trade.all.size)]
-    tenants.push(
-      if rng.below(3) == 0 { (floor, :canteen, 1) } else { (floor, trade, rng.between(1, 2)) }
+    leases.push(
+      if rng.below(3) == 0 {
+        lease_of(floor, :canteen)
+      } else {
+        lease_of(floor, trade, rng.between(1, 2))
+      }
     )
   }
 
-  everyone = let_floors(tower, tenants)
+  everyone = roll_of(tower, those_that_fit(leases))
   reachable = floors_with_a_way(tower)
   var others = copy everyone
   for lease in everyone.leases {

@@ -1,8 +1,6 @@
 import ./car { Call }
-import ./lease { Lease }
 import ./people { Errand, Person }
-import ./sample { roll_of, tower_of, trips_of, walks_of }
-import ./tenant { Tenant }
+import ./sample { lease_of, tower_of, trips_of, walks_of }
 
 test "a tenant's own trips, with each ride of the slowest" {
   tower = tower_of(12, [(:express, [0, 10]), (:local, [10, 12])], [10])
@@ -10,12 +8,12 @@ test "a tenant's own trips, with each ride of the slowest" {
   lawyer = Person { lease_floor: 12, errands: [up, Errand { purpose: :leaving, to: 0, stay: 8h }] }
   neighbor = Person { lease_floor: 10, errands: [Errand { ..up, to: 10, not_before: 8h }] }
   trips = day.play(tower, [lawyer, neighbor])
-  accounts = roll_of(tower, [(12, :law)]).leases.map(lease => verdict.settle(lease, 0, trips))
+  accounts: List<verdict.Account> = [verdict.settle(lease_of(12, :law), 0, trips)]
   statement = Statement { tower, trips, accounts, rent: 0, upkeep: 0 }
 
   expect write(statement, 11) == "Nobody rented that floor on that day.\n"
   expect write(statement, 12) == """
-    Legal (12) expects trips within 1m40s.
+    Voss Legal (12) expects trips within 1m40s.
                     Trips  Walked  Changed  Slow  Avg wait  Door to door
     coming to work      1       0        1    0%        0s           29s
     going home          1       0        1    0%       17s           46s
@@ -28,14 +26,14 @@ test "a tenant's own trips, with each ride of the slowest" {
 
 test "any of a tenant's floors shows who was turned away, and which kinds of trip were slow" {
   tower = tower_of(3, [(:local, [0, 1])])
-  lease = Lease { tenant: Tenant { ..Tenant.typical("Voss", :law), floors: 2 }, floor: 1 }
+  lease = lease_of(1, :law, floors: 2)
   stranded = Trip { lease_floor: 1, purpose: :visiting, to: 2, outcome: :no_way }
   lunches = trips_of(1, 2, 10s).map(trip => Trip { ..trip, purpose: :lunch })
   trips = trips_of(1, 3, 1m) + trips_of(1, 1, 5m) + lunches + [stranded]
   accounts: List<verdict.Account> = [verdict.settle(lease, 0, trips)]
 
   expect write(Statement { tower, trips, accounts, rent: 0, upkeep: 0 }, each(1, 2)) == """
-    Voss (1-2) expects trips within 1m40s.
+    Voss Legal (1-2) expects trips within 1m40s.
     1 of its people had no way to get upstairs.
                     Trips  Walked  Changed  Slow  Avg wait  Door to door
     coming to work      4       0        0   25%        0s         2m00s
@@ -53,10 +51,10 @@ test "walks count in the time from door to door, but not in the wait" {
   trips = walks_of(2, 3, 30s)
     + walks_of(2, 1, 20s).map(trip => Trip { ..trip, purpose: :leaving })
     + [Trip { lease_floor: 2, purpose: :arriving, to: 2, outcome: :rode([ride]) }]
-  accounts = roll_of(tower, [(2, :law)]).leases.map(lease => verdict.settle(lease, 0, trips))
+  accounts: List<verdict.Account> = [verdict.settle(lease_of(2, :law), 0, trips)]
 
   expect write(Statement { tower, trips, accounts, rent: 0, upkeep: 0 }, 2) == """
-    Legal (2) expects trips within 1m40s.
+    Voss Legal (2) expects trips within 1m40s.
                     Trips  Walked  Changed  Slow  Avg wait  Door to door
     coming to work      4       3        0    0%        8s           27s
     going home          1       1        0    0%         -           20s

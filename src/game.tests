@@ -1,15 +1,14 @@
 import ./day { Trip }
 import ./plain_game { PlainGame, any_order }
 import ./report
-import ./sample { every_floor, roll_of }
-import ./tenant { Trade }
+import ./sample { every_floor, lease_of, roll_of }
 
 fn new_game(last_year: Years = 20) -> Game { Game(1, last_year) }
 
-// Puts typical tenants in the starting tower.
-fn game_with(tenants: [(Floor, Trade)], last_year: Years = 20) -> Game {
+// Puts tenants in the starting tower.
+fn game_with(leases: [Lease], last_year: Years = 20) -> Game {
   var game = new_game(last_year)
-  game.roll = roll_of(game.tower, tenants)
+  game.roll = roll_of(game.tower, leases)
   game
 }
 
@@ -51,7 +50,7 @@ test "an offer can be signed once, and the others keep their numbers" {
 }
 
 test "a good year pays the rent less the upkeep, and brings more offers" {
-  var game = game_with([(1, :studio)])
+  var game = game_with([lease_of(1, :studio)])
   _ = game.close_year()
   expect game.cash == 2_500_000 + 19 * 9_360 - 4 * 60_000 - 25_000
   expect (game.year, game.reputation, game.offers.size, game.roll.leases.size) == (2, 4, 6, 1)
@@ -69,7 +68,7 @@ test "a trial is never the day that's judged, and no two years or games share a 
   var days = List<List<Trip>>()
   for other in 0..2 {
     var game = Game(seed +% u32(other), 20)
-    game.roll = roll_of(game.tower, [(1, :studio)])
+    game.roll = roll_of(game.tower, [lease_of(1, :studio)])
     for _ in 0..3 {
       days.push(game.trial().trips)
       days.push(game.close_year().trips)
@@ -80,7 +79,7 @@ test "a trial is never the day that's judged, and no two years or games share a 
 }
 
 test "a tenant who is cut off pays nothing, leaves and costs a star" {
-  var game = game_with([(1, :studio), (4, :law)]).after(:serve(["A"], [0, 1]))
+  var game = game_with([lease_of(1, :studio), lease_of(4, :law)]).after(:serve(["A"], [0, 1]))
   expect game.close_year().rent == 19 * 9_360
   expect game.roll.leases.map(lease => lease.floor) == [1]
   expect (game.reputation, game.offers.size) == (2, 4)
@@ -88,7 +87,12 @@ test "a tenant who is cut off pays nothing, leaves and costs a star" {
 
 test "one car can't cope with four floors of telesales, but three can" {
   var crowded = new_game().after(:build(1)).after(:serve(["A"], every_floor(5)))
-  crowded.roll = roll_of(crowded.tower, [(1, :calls), (3, :calls), (4, :calls), (5, :calls)])
+  crowded.roll = roll_of(crowded.tower, [
+    lease_of(1, :calls),
+    lease_of(3, :calls),
+    lease_of(4, :calls),
+    lease_of(5, :calls),
+  ])
   var game = copy crowded
 
   // Only those on floor 1 can walk past the queue.
@@ -107,10 +111,7 @@ test "one car can't cope with four floors of telesales, but three can" {
 
 // Returns a game whose only tenant finds about a sixth of its trips slow.
 fn game_with_a_grumbler(patience: Duration = 29s) -> Game {
-  var game = new_game()
-  tenant = Tenant { ..Tenant.typical("Voss", :calls), patience }
-  game.roll.sign(Lease { tenant, floor: 4 }, game.tower)
-  game
+  game_with([lease_of(4, :calls, patience: patience)])
 }
 
 test "a tenant who grumbles costs no star, until it grumbles again and leaves" {
@@ -148,22 +149,20 @@ test "a tenant who grumbled, is moved and is then served well pays its new rent 
 }
 
 test "a moved canteen serves lunch on its new floor" {
-  game = game_with([(2, :canteen), (4, :studio)])
+  game = game_with([lease_of(2, :canteen), lease_of(4, :studio)])
   (played, canteen) = each((game, 2), (game.after(:move(2, 3)), 3))
   lunches = played.trial().trips.filter(trip => trip.purpose == :lunch)
   expect Set.of(lunches.map(trip => Int(trip.to))).keys() == [canteen, 4]
 }
 
 test "the tower is sold after the last year, for what its remaining tenants bring in" {
-  var game = game_with([(1, :studio), (2, :studio)], 1)
+  var game = game_with([lease_of(1, :studio), lease_of(2, :studio)], 1)
   _ = game.close_year()
   expect game.ending() == :sold(5 * (19 * 9_360 + 19 * 9_720 - 265_000))
 }
 
 test "a tenant who is holding back rent adds only what it pays to the sale" {
-  var game = new_game(1)
-  tenant = Tenant { ..Tenant.typical("Voss", :calls), rate: 20_000, patience: 29s }
-  game.roll.sign(Lease { tenant, floor: 4 }, game.tower)
+  var game = game_with([lease_of(4, :calls, rate: 20_000, patience: 29s)], 1)
   expect game.close_year().accounts.map(account => account.verdict) == [:grumbling]
   expect game.ending() == :sold(5 * (19 * 23_200 * 9 / 10 - 265_000))
 }
@@ -171,8 +170,7 @@ test "a tenant who is holding back rent adds only what it pays to the sale" {
 test "the price follows from the last statement, whatever the tenants' moods" (seed: u32) {
   var game = Game(seed, 2), rng = random.new(seed)
   for floor in 1..=4 {
-    tenant = Tenant { ..Tenant.typical("Voss", :law), patience: 1s * rng.between(20, 50) }
-    game.roll.sign(Lease { tenant, floor }, game.tower)
+    game.roll.sign(lease_of(floor, :law, patience: 1s * rng.between(20, 50)), game.tower)
 
     // The first two have a year in which to get fed up.
     if floor == 2 { _ = game.close_year() }

@@ -1,6 +1,6 @@
-import ./sample { every_floor, roll_of, tower_of, two_zones }
+import ./sample { every_floor, lease_of, roll_of, tower_of, two_zones }
 import ./shaft { Model, Stops }
-import ./tenant { FloorCount, Habits, Tenant, Trade }
+import ./tenant { FloorCount, Habits, Trade }
 
 fn errands(people: [Person], lease_floor: Floor, purpose: Purpose) -> List<Errand> {
   own = people.filter(person => person.lease_floor == lease_floor)
@@ -9,7 +9,7 @@ fn errands(people: [Person], lease_floor: Floor, purpose: Purpose) -> List<Erran
 
 test "each tenant keeps its own hours, and has its own visitors" {
   tower = tower_of(2, [(:local, every_floor(2))])
-  people = plan_day(tower, roll_of(tower, [(1, :calls), (2, :clinic)]), each(0..5))
+  people = plan_day(tower, roll_of(tower, [lease_of(1, :calls), lease_of(2, :clinic)]), each(0..5))
 
   arrivals = errands(people, 1, :arriving)
   expect arrivals.size == 19 * 6
@@ -22,7 +22,13 @@ test "each tenant keeps its own hours, and has its own visitors" {
 
 test "lunch is in a canteen that's nearer than the street and can be reached" {
   tower = tower_of(9, [(:local, [0, 2, 4, 7, 8])])
-  roll = roll_of(tower, [(2, :studio), (4, :canteen), (7, :studio), (8, :canteen), (6, :canteen)])
+  roll = roll_of(tower, [
+    lease_of(2, :studio),
+    lease_of(4, :canteen),
+    lease_of(7, :studio),
+    lease_of(8, :canteen),
+    lease_of(6, :canteen),
+  ])
   people = plan_day(tower, roll, 1)
   expect Set.of(errands(people, 2, :lunch).map(errand => errand.to)).keys() == [0, 2]
   expect Set.of(errands(people, 7, :lunch).map(errand => errand.to)).keys() == [8, 7]
@@ -31,21 +37,20 @@ test "lunch is in a canteen that's nearer than the street and can be reached" {
 test "nobody rides past the street to a canteen in another zone, but they may walk to it" {
   (canteen, lunch) = each((6, 0), (8, 8))
   tower = tower_of(9, [(:local, [0, canteen]), (:local, [0, 9])])
-  people = plan_day(tower, roll_of(tower, [(canteen, :canteen), (9, :studio)]), 1)
+  people = plan_day(tower, roll_of(tower, [lease_of(canteen, :canteen), lease_of(9, :studio)]), 1)
   expect Set.of(errands(people, 9, :lunch).map(errand => Int(errand.to))).keys() == [lunch, 9]
 }
 
 test "a canteen has to be quicker than the street, however few floors away it is" {
   tower = tower_of(20, two_zones + [(:local, every_floor(16)[5..])], [16])
   (canteen, lunch) = each((13, 13), (12, 0), (5, 0))
-  people = plan_day(tower, roll_of(tower, [(16, :studio), (canteen, :canteen)]), 1)
+  people = plan_day(tower, roll_of(tower, [lease_of(16, :studio), lease_of(canteen, :canteen)]), 1)
   expect Set.of(errands(people, 16, :lunch).map(errand => Int(errand.to))).keys() == [lunch, 16]
 }
 
 test "only a tenant with several floors has meetings between them" {
   tower = tower_of(3, [(:local, every_floor(3))])
-  var roll = roll_of(tower, [(1, :law)])
-  roll.sign(Lease { tenant: Tenant { ..Tenant.typical("Voss", :law), floors: 2 }, floor: 2 }, tower)
+  roll = roll_of(tower, [lease_of(1, :law), lease_of(2, :law, floors: 2)])
   people = plan_day(tower, roll, 1)
   expect errands(people, 1, :meeting).is_empty()
   expect Set.of(errands(people, 2, :meeting).map(errand => errand.to)).keys().sorted() == [2, 3]
@@ -53,11 +58,7 @@ test "only a tenant with several floors has meetings between them" {
 
 test "no meeting is held on a floor that can't be reached" {
   tower = tower_of(2, [(:express, [0, 2])])
-  var roll = RentRoll()
-  roll.sign(
-    Lease { tenant: Tenant { ..Tenant.typical("Voss", :software), floors: 2 }, floor: 1 },
-    tower,
-  )
+  roll = roll_of(tower, [lease_of(1, :software, floors: 2)])
   upstairs = plan_day(tower, roll, 0).filter(person => person.errands[0].to == 2)
   expect not upstairs.is_empty() and errands(upstairs, 1, :meeting).is_empty()
 }
@@ -68,9 +69,7 @@ test "every floor's staff and visitors are filed under the lease's first floor" 
 
   // Floors 2, 3 and 4 have 17, 16 and 19 bays.
   tower = tower_of(4, [(:local, every_floor(4)), (:express, [0, 2])], [3])
-  var roll = RentRoll()
-  roll.sign(Lease { tenant: Tenant { ..Tenant.typical("Voss", trade), floors }, floor: 2 }, tower)
-  people = plan_day(tower, roll, 1)
+  people = plan_day(tower, roll_of(tower, [lease_of(2, trade, floors)]), 1)
   expect people.all(person => person.lease_floor == 2)
 
   for i, bays in [17, 16, 19] {
@@ -84,10 +83,9 @@ test "every floor's staff and visitors are filed under the lease's first floor" 
 // Returns the plans of a law firm on floors 1 to 3, which has 114 staff and as many visitors.
 fn lawyers_with(habits: Habits) -> List<Person> {
   tower = tower_of(3, [(:local, every_floor(3))])
-  var roll = RentRoll()
-  tenant = Tenant { ..Tenant.typical("Voss", :law), floors: 3, habits }
-  roll.sign(Lease { tenant, floor: 1 }, tower)
-  plan_day(tower, roll, 1)
+  var lease = lease_of(1, :law, floors: 3)
+  lease.tenant.habits = habits
+  plan_day(tower, roll_of(tower, [lease]), 1)
 }
 
 // No trade keeps these hours, so a plan can only get them from the tenant itself.
@@ -146,7 +144,11 @@ test "a canteen serves 20 meals for each bay, and a trip there is the diner's em
   // The expresses leave the canteen one bay. The studio on 7 can't be reached, and takes no meals.
   cramped = List.filled(9, (Model.express, Stops([9, 10])))
   tower = tower_of(10, cramped + [(:local, [0, 8, 9])])
-  people = plan_day(tower, roll_of(tower, [(7, :studio), (8, :studio), (9, :canteen)]), 1)
+  people = plan_day(
+    tower,
+    roll_of(tower, [lease_of(7, :studio), lease_of(8, :studio), lease_of(9, :canteen)]),
+    1,
+  )
   lunches = errands(people, 8, :lunch)
   expect lunches.count(errand => errand.to == 9) == 20
   expect lunches.any(errand => errand.to == ground)
@@ -155,8 +157,8 @@ test "a canteen serves 20 meals for each bay, and a trip there is the diner's em
 
 test "two tenants with the same habits don't move in step, or change each other's plans" {
   tower = tower_of(2, [(:local, every_floor(2))])
-  both = plan_day(tower, roll_of(tower, [(1, :law), (2, :law)]), 1)
+  both = plan_day(tower, roll_of(tower, [lease_of(1, :law), lease_of(2, :law)]), 1)
   expect both.filter(person => person.lease_floor == 2)
-    == plan_day(tower, roll_of(tower, [(2, :law)]), 1)
+    == plan_day(tower, roll_of(tower, [lease_of(2, :law)]), 1)
   expect errands(both, 1, :arriving)[0].not_before != errands(both, 2, :arriving)[0].not_before
 }

@@ -1,6 +1,4 @@
-import ./lease { Lease }
-import ./sample { tower_of }
-import ./tenant { Tenant }
+import ./sample { lease_of, roll_of, tower_of }
 
 test "stops, skipped floors and stacked shafts" {
   var tower = Tower(4)
@@ -8,9 +6,7 @@ test "stops, skipped floors and stacked shafts" {
   tower.add_shaft(Shaft { number: 1, model: :express, stops: [0, 3] })
   tower.add_shaft(Shaft { number: 2, model: :local, stops: [3, 4] })
   tower.add_lobby(3)
-  var roll = RentRoll()
-  roll.sign(Lease { tenant: Tenant.typical("Voss Legal", :law), floor: 3 }, tower)
-  expect draw(tower, roll) == """
+  expect draw(tower, roll_of(tower, [lease_of(3, :law)])) == """
     Floor  Shafts  Rentable bays
         4  C       ...................  19  vacant
         3  C B*    ##############       14  Voss Legal, transfer lobby

@@ -1,7 +1,6 @@
 import ./lease { Lease }
 import ./people { Errand, Person }
-import ./sample { roll_of, tower_of, trips_of, walks_of }
-import ./tenant { Tenant }
+import ./sample { lease_of, roll_of, tower_of, trips_of, walks_of }
 import ./tower { Tower }
 
 // They're visitors, so none of them walks.
@@ -18,18 +17,14 @@ fn crowd(floor: Floor, size: Size) -> List<Person> {
 // 15.5s.
 test "a whole statement, for a day that can be worked out by hand" {
   tower = tower_of(4, [(:local, [0, 1])])
-  var roll = roll_of(tower, [(4, :clinic)])
-  roll.sign(
-    Lease { tenant: Tenant { ..Tenant.typical("Voss", :law), floors: 2, patience: 40s }, floor: 1 },
-    tower,
-  )
+  roll = roll_of(tower, [lease_of(4, :clinic), lease_of(1, :law, floors: 2, patience: 40s)])
   trips = day.play(tower, crowd(1, 13) + crowd(4, 2))
   accounts = roll.leases.map(lease => verdict.settle(lease, 1000, trips))
   expect write(Statement { tower, trips, accounts, rent: 1000, upkeep: 1500 }) == """
-    Floor  Calls  Avg wait  Longest  Tenant    Slow trips    Rent  Mood
-        4      0         -        -  Clinic             -      $0  SHUT OUT
+    Floor  Calls  Avg wait  Longest  Tenant       Slow trips    Rent  Mood
+        4      0         -        -  Voss Clinic           -      $0  SHUT OUT
         3      0         -        -  (vacant)
-        2      0         -        -  Voss              4%  $1,000  content
+        2      0         -        -  Voss Legal           4%  $1,000  content
         1     13        5s      15s    "
         G     13        3s      39s
 
@@ -37,7 +32,7 @@ test "a whole statement, for a day that can be worked out by hand" {
         A  local  G-1        26        4s      39s
 
     Leaving in disgust:
-      Clinic (4): "2 of our people had no way to get upstairs."
+      Voss Clinic (4): "2 of our people had no way to get upstairs."
 
     Rent collected   $1,000
     Upkeep          -$1,500
@@ -50,7 +45,7 @@ expect slow_share(Experience { made: 1000, slow: 101 }) == "11%"
 
 test "the statement shows each unhappy tenant's rent, and names only those who are leaving" {
   tower = Tower(3)
-  leases = roll_of(tower, [(1, :law), (2, :clinic), (3, :studio)]).leases
+  leases = roll_of(tower, [lease_of(1, :law), lease_of(2, :clinic), lease_of(3, :studio)]).leases
   trips = trips_of(1, 3, 1h)
     + trips_of(2, 2, 1h)
     + trips_of(3, 1, 1h)
@@ -59,15 +54,15 @@ test "the statement shows each unhappy tenant's rent, and names only those who a
     lease => verdict.settle(Lease { ..lease, is_grumbling: lease.floor == 2 }, 1000, trips)
   )
   expect write(Statement { tower, trips, accounts, rent: 2300, upkeep: 300 }) == """
-    Floor  Calls  Avg wait  Longest  Tenant  Slow trips  Rent  Mood
-        3      0         -        -  Studio         13%  $900  grumbling
-        2      0         -        -  Clinic         23%  $900  FED UP
-        1      0         -        -  Legal          30%  $500  DISGUSTED
+    Floor  Calls  Avg wait  Longest  Tenant       Slow trips  Rent  Mood
+        3      0         -        -  Voss Studio         13%  $900  grumbling
+        2      0         -        -  Voss Clinic         23%  $900  FED UP
+        1      0         -        -  Voss Legal          30%  $500  DISGUSTED
         G     27        0s       0s
 
     Leaving in disgust:
-      Clinic (2): "2 of our 9 trips took over 2m00s. We told you last year."
-      Legal (1): "3 of our 10 trips took over 1m40s."
+      Voss Clinic (2): "2 of our 9 trips took over 2m00s. We told you last year."
+      Voss Legal (1): "3 of our 10 trips took over 1m40s."
 
     Rent collected  $2,300
     Upkeep           -$300

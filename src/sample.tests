@@ -4,7 +4,7 @@ import ./day { Trip, Walk }
 import ./dispatch { Ride }
 import ./lease { Lease, RentRoll }
 import ./shaft { Floor, Model, Shaft, Stops }
-import ./tenant { Tenant, Trade }
+import ./tenant { FloorCount, Tenant, Trade }
 import ./tower { Tower }
 
 pub fn tower_of(height: Floor, shafts: [(Model, Stops)], lobbies: [Floor] = []) -> Tower {
@@ -29,12 +29,29 @@ pub const two_zones: List<(Model, Stops)> = [
   (:local, [0, 17, 18, 19, 20]),
 ]
 
-pub fn roll_of(tower: Tower, tenants: [(Floor, Trade)]) -> RentRoll {
-  var roll = RentRoll()
-  for (floor, trade) in tenants {
-    roll.sign(Lease { tenant: Tenant.typical(trade.title, trade), floor }, tower)
+// Returns the lease of a firm that's typical of its trade, but for any terms that are given. It's
+// named as a real one would be, such as "Voss Legal".
+pub fn lease_of(
+  floor: Floor,
+  trade: Trade,
+  floors: FloorCount = 1,
+  rate: Size? = none,
+  patience: Duration? = none,
+) -> Lease {
+  usual = Tenant.typical("Voss {trade.title}", trade)
+  tenant = Tenant {
+    ..usual,
+    floors,
+    rate: rate else usual.rate,
+    patience: patience else usual.patience,
   }
 
+  Lease { tenant, floor }
+}
+
+pub fn roll_of(tower: Tower, leases: [Lease]) -> RentRoll {
+  var roll = RentRoll()
+  for lease in leases { roll.sign(lease, tower) }
   roll
 }
 

@@ -1,15 +1,11 @@
-import ./lease { Lease }
-import ./sample { every_floor, roll_of, tower_of }
+import ./sample { every_floor, lease_of, roll_of, tower_of }
 import ./shaft { Floor, Model, Stops }
-import ./tenant { Tenant, Trade }
 import ./verdict { Experience }
 
 // Each floor has 38 staff and 38 visitors. One law firm is on floor 1, and another on 2 to 4.
 fn year_with(stops: Stops) -> Statement {
   tower = tower_of(4, [(:local, stops)])
-  var roll = roll_of(tower, [(1, :law)])
-  roll.sign(Lease { tenant: Tenant { ..Tenant.typical("Voss", :law), floors: 3 }, floor: 2 }, tower)
-  draw_up(tower, roll, 1)
+  draw_up(tower, roll_of(tower, [lease_of(1, :law), lease_of(2, :law, floors: 3)]), 1)
 }
 
 test "a tenant with several floors counts the trips to and from all of them" {
@@ -44,6 +40,6 @@ test "one slow car to every floor doesn't spoil a contented tower with two lobbi
   if each(false, true) { shafts.push((:local, every_floor(47))) }
 
   tower = tower_of(47, shafts, [16, 32])
-  roll = roll_of(tower, every_floor(47)[1..].map(floor => (floor, Trade.studio)))
+  roll = roll_of(tower, every_floor(47)[1..].map(floor => lease_of(floor, :studio)))
   expect draw_up(tower, roll, 1).accounts.all(account => account.verdict == :content)
 }

@@ -1,9 +1,7 @@
-import ./sample { trips_of, walks_of }
-import ./tenant { Tenant }
+import ./sample { lease_of, trips_of, walks_of }
 
 fn judge(trips: [Trip], is_grumbling: Bool = false) -> (Verdict, Int) {
-  tenant = Tenant { ..Tenant.typical("Voss", :law), patience: 2m }
-  account = settle(Lease { tenant, floor: 3, is_grumbling }, 1000, trips)
+  account = settle(Lease { ..lease_of(3, :law, patience: 2m), is_grumbling }, 1000, trips)
   (account.verdict, account.rent)
 }
 
