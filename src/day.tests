@@ -1,22 +1,18 @@
 import random
 import ./audit { audit_rides }
 import ./lease { Lease, RentRoll }
-import ./people { Errand, plan_day }
+import ./people { plan_day }
 import ./plain_routes
 import ./sample {
-  SampleTower, Upstairs, every_floor, lease_of, roll_of, sample_height, tower_of, two_zones,
+  SampleTower, Upstairs, draw_tall_tower, every_floor, lease_of, person_for, roll_of, sample_height,
+  tower_of, two_zones,
 }
-import ./shaft { Model, Shaft, Stops }
+import ./shaft { Model, Stops }
 import ./tenant { FloorCount, Trade }
-
-fn commuter(floor: Floor, stay: Duration) -> Person {
-  up = Errand { purpose: :arriving, to: floor, not_before: 9h }
-  Person { lease_floor: floor, errands: [up, Errand { purpose: :leaving, to: ground, stay }] }
-}
 
 test "a trip by a transfer lobby is timed from the first button to the last door" {
   tower = tower_of(12, [(:express, [0, 10]), (:local, [10, 12])], [10])
-  trips = play(tower, [commuter(12, 1h)])
+  trips = play(tower, [person_for(12, 1h)])
   :rode(rides) = trips[0].outcome else panic("there's a way")
   expect rides.map(ride => (ride.shaft, ride.call.to)) == [(0, 10), (1, 12)]
   expect trips[0].door_to_door() == (3.5s + 11s) + 5s + (4s + 6s)
@@ -26,7 +22,7 @@ test "a trip by a transfer lobby is timed from the first button to the last door
 }
 
 test "someone with no way up makes no other trip" {
-  trips = play(tower_of(3, [(:local, [0, 2])]), [commuter(3, 1h)])
+  trips = play(tower_of(3, [(:local, [0, 2])]), [person_for(3, 1h)])
   expect trips == [Trip { lease_floor: 3, purpose: :arriving, to: 3, outcome: :no_way }]
 }
 
@@ -34,7 +30,7 @@ test "an empty tower has a day with no trips" { expect play(Tower(3), []).is_emp
 
 test "forty people who set off together each see those before them in the queues" {
   tower = tower_of(20, two_zones, [16])
-  people = List.filled(40, commuter(20, 8h))
+  people = List.filled(40, person_for(20, 8h))
   trips = play(tower, people).filter(trip => trip.purpose == :arriving)
   first_rides = all_rides(trips).filter(ride => ride.call.from == ground)
   expect first_rides
@@ -46,8 +42,7 @@ test "forty people who set off together each see those before them in the queues
 
 test "staff walk once there's a whole load ahead of them, and a visitor rides all the same" {
   tower = tower_of(4, [(:local, every_floor(4))])
-  visits = commuter(1, 1h).errands.map(errand => Errand { ..errand, purpose: :visiting })
-  people = List.filled(14, commuter(1, 8h)) + [Person { lease_floor: 1, errands: visits }]
+  people = List.filled(14, person_for(1, 8h)) + [person_for(1, 1h, :visitor)]
   trips = play(tower, people).filter(trip => trip.to == 1).sorted_by(trip => start_of(trip).0)
   expect trips.map(trip => trip.outcome is :walked(_))
     == List.filled(12, false) + [true, true, false]
@@ -61,7 +56,7 @@ test "staff walk once there's a whole load ahead of them, and a visitor rides al
 
 test "the stairs don't lead to a floor that no car serves" {
   floor: Floor = each(1, 2)
-  expect play(tower_of(3, [(:local, [0, 3])]), [commuter(floor, 1h)]).map(trip => trip.outcome)
+  expect play(tower_of(3, [(:local, [0, 3])]), [person_for(floor, 1h)]).map(trip => trip.outcome)
     == [:no_way]
 }
 
@@ -75,7 +70,7 @@ test "people on the stairs make no difference to how the cars move" (seed: u32) 
   tower = tower_of(12, upstairs + [(:local, [0, 1, 12])], [8])
   var rng = random.new(seed), people = List<Person>()
   for index in 0..160 {
-    var person = commuter(if index < 80 { 4 * rng.between(1, 3) } else { 1 }, 1s * rng.below(200))
+    var person = person_for(if index < 80 { 4 * rng.between(1, 3) } else { 1 }, 1s * rng.below(200))
     person.errands[0].not_before = 10h + 57m + 1s * rng.below(300)
     people.push(person)
   }
@@ -120,17 +115,9 @@ test "everyone with a way to their floor makes each of their own trips, and gets
 }
 
 test "so does everyone in a full, tall tower with many cars and lobbies" (seed: u32) {
-  var rng = random.new(seed), tower = Tower(24)
-  changes = [ground] + rng.sample(every_floor(24)[1..], 4)
-  for floor in changes[1..] { tower.add_lobby(floor) }
-
-  for number in 0..rng.between(4, 17) {
-    floors = rng.sample(changes, 2) + rng.sample(every_floor(24), rng.below(8))
-    stops = Stops(Set.of(floors).keys().sorted())
-    model: Model = if rng.below(4) == 0 { :express } else { :local }
-    tower.add_shaft(Shaft { number, model, stops }) catch :no_room(_) {}
-  }
-
+  var rng = random.new(seed)
+  cars = rng.between(4, 17)
+  tower = draw_tall_tower(edit rng, 24, cars, most_other_stops: 7, percent_express: 25)
   leases = every_floor(24)[1..]
     .filter(floor => tower.free_bays(floor) > 0)
     .map(floor => lease_of(floor, Trade.all[rng.below(Trade.all.size)]))

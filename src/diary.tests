@@ -1,13 +1,11 @@
 import ./car { Call }
 import ./people { Errand, Person }
-import ./sample { lease_of, tower_of, trips_of, walks_of }
+import ./sample { lease_of, person_for, tower_of, trips_of, walks_of }
 
 test "a tenant's own trips, with each ride of the slowest" {
   tower = tower_of(12, [(:express, [0, 10]), (:local, [10, 12])], [10])
-  up = Errand { purpose: :arriving, to: 12, not_before: 9h }
-  lawyer = Person { lease_floor: 12, errands: [up, Errand { purpose: :leaving, to: 0, stay: 8h }] }
-  neighbor = Person { lease_floor: 10, errands: [Errand { ..up, to: 10, not_before: 8h }] }
-  trips = day.play(tower, [lawyer, neighbor])
+  early = Errand { purpose: :arriving, to: 10, not_before: 8h }
+  trips = day.play(tower, [person_for(12, 8h), Person { lease_floor: 10, errands: [early] }])
   accounts: List<verdict.Account> = [verdict.settle(lease_of(12, :law), 0, trips)]
   statement = Statement { tower, trips, accounts, rent: 0, upkeep: 0 }
 

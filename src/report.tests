@@ -1,16 +1,6 @@
 import ./lease { Lease }
-import ./people { Errand, Person }
-import ./sample { lease_of, roll_of, tower_of, trips_of, walks_of }
+import ./sample { lease_of, person_for, roll_of, tower_of, trips_of, walks_of }
 import ./tower { Tower }
-
-// They're visitors, so none of them walks.
-fn crowd(floor: Floor, size: Size) -> List<Person> {
-  up = Errand { purpose: :visiting, to: floor, not_before: 9h }
-  List.filled(size, Person {
-    lease_floor: floor,
-    errands: [up, Errand { purpose: :visiting, to: 0, stay: 1h }],
-  })
-}
 
 // Twelve people go up at once, and the thirteenth waits 39s for the car. An hour later the car
 // is at the bottom, so twelve wait 4.5s for it, and the last, who calls 28s after them, waits
@@ -18,7 +8,11 @@ fn crowd(floor: Floor, size: Size) -> List<Person> {
 test "a whole statement, for a day that can be worked out by hand" {
   tower = tower_of(4, [(:local, [0, 1])])
   roll = roll_of(tower, [lease_of(4, :clinic), lease_of(1, :law, floors: 2, patience: 40s)])
-  trips = day.play(tower, crowd(1, 13) + crowd(4, 2))
+
+  // They're visitors, so none of them walks.
+  people =
+    List.filled(13, person_for(1, 1h, :visitor)) + List.filled(2, person_for(4, 1h, :visitor))
+  trips = day.play(tower, people)
   accounts = roll.leases.map(lease => verdict.settle(lease, 1000, trips))
   expect write(Statement { tower, trips, accounts, rent: 1000, upkeep: 1500 }) == """
     Floor  Calls  Avg wait  Longest  Tenant       Slow trips    Rent  Mood

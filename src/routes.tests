@@ -1,7 +1,7 @@
 import random
 import ./car { Call }
 import ./plain_routes { PlainWay }
-import ./sample { SampleTower, every_floor, tower_of }
+import ./sample { SampleTower, draw_tall_tower, tower_of }
 import ./shaft { Model, Stops }
 
 fn exits_of(tower: Tower, from: Floor, to: Floor) -> List<Floor>? {
@@ -57,14 +57,9 @@ test "a route is the best of all the ways, whoever is waiting" (sample: SampleTo
 }
 
 test "so is one in a taller tower, whose cars have few stops" (seed: u32) {
-  var rng = random.new(seed), shafts = List<(Model, Stops)>()
-  lobbies = rng.sample(every_floor(14)[1..], 4)
-  for _ in 0..8 {
-    floors = rng.sample([ground] + lobbies, 2) + rng.sample(every_floor(14), rng.below(3))
-    shafts.push((Model.all[rng.below(2)], Set.of(floors).keys().sorted()))
-  }
-
-  compare_with_model(tower_of(14, shafts, lobbies), seed)
+  var rng = random.new(seed)
+  tower = draw_tall_tower(edit rng, 14, cars: 8, most_other_stops: 2, percent_express: 50)
+  compare_with_model(tower, seed)
 }
 
 fn compare_with_model(tower: Tower, seed: u32) {

@@ -1,9 +1,12 @@
 // Towers, tenants and trips for tests.
+import random { Rng }
 import ./car { Call }
 import ./day { Trip, Walk }
 import ./dispatch { Ride }
 import ./lease { Lease, RentRoll }
-import ./shaft { Floor, Model, Shaft, Stops }
+import ./people { Errand, Person }
+import ./routes { Role }
+import ./shaft { Floor, Model, Shaft, Stops, ground }
 import ./tenant { FloorCount, Tenant, Trade }
 import ./tower { Tower }
 
@@ -55,6 +58,14 @@ pub fn roll_of(tower: Tower, leases: [Lease]) -> RentRoll {
   roll
 }
 
+// Returns someone who goes up at nine, stays this long and comes down.
+pub fn person_for(floor: Floor, stay: Duration, role: Role = :staff) -> Person {
+  is_staff = role == :staff
+  up = Errand { purpose: if is_staff { :arriving } else { :visiting }, to: floor, not_before: 9h }
+  down = Errand { purpose: if is_staff { :leaving } else { :visiting }, to: ground, stay }
+  Person { lease_floor: floor, errands: [up, down] }
+}
+
 pub fn trips_of(floor: Floor, count: Size, time: Duration) -> List<Trip> {
   call = Call { person: 0, from: 0, to: floor, made_at: 9h }
   ride = Ride { shaft: 0, call, boarded_at: 9h, arrived_at: 9h + time }
@@ -68,7 +79,29 @@ pub fn walks_of(floor: Floor, count: Size, time: Duration) -> List<Trip> {
   List.filled(count, trip)
 }
 
-// Generated towers are low, so that their shafts often meet.
+// Draws a tower with four lobbies. Each car stops at two floors where people can change, and at up
+// to `most_other_stops` more. One that doesn't fit is left out.
+pub fn draw_tall_tower(
+  edit rng: Rng,
+  height: Floor,
+  cars: Size,
+  most_other_stops: Size,
+  percent_express: Size,
+) -> Tower {
+  lobbies = rng.sample(every_floor(height)[1..], 4)
+  var tower = tower_of(height, [], lobbies)
+  for number in 0..cars {
+    changes = rng.sample([ground] + lobbies, 2)
+    others = rng.sample(every_floor(height), rng.between(0, most_other_stops))
+    stops = Stops(Set.of(changes + others).keys().sorted())
+    model: Model = if rng.below(100) < percent_express { :express } else { :local }
+    tower.add_shaft(Shaft { number, model, stops }) catch :no_room(_) {}
+  }
+
+  tower
+}
+
+// Other generated towers are low, so that their shafts often meet.
 pub const sample_height = 7
 
 pub type Upstairs = Int where 1 <= it <= sample_height
