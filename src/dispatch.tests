@@ -212,7 +212,7 @@ test "the cars make just the rides that a plain model does, in a jam or a lull" 
   sample: SampleTower,
   seed: u32,
 ) {
-  compare_with_model(sample.build(), seed)
+  compare_rides_with_model(sample.build(), seed)
 }
 
 test "so do cars that share most of their stops, and often leave calls to each other" (seed: u32) {
@@ -221,10 +221,10 @@ test "so do cars that share most of their stops, and often leave calls to each o
     shafts.push((Model.all[rng.below(2)], rng.sample(every_floor(5), rng.between(4, 6)).sorted()))
   }
 
-  compare_with_model(tower_of(5, shafts), seed)
+  compare_rides_with_model(tower_of(5, shafts), seed)
 }
 
-fn compare_with_model(tower: Tower, seed: u32) {
+fn compare_rides_with_model(tower: Tower, seed: u32) {
   var calls = List<Call>(), now = morning_ends - 3m, rng = random.new(seed)
   (largest_crowd, longest_gap) = each((30, 8), (3, 5), (1, 30))
   for _ in 0..30 {

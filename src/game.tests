@@ -208,7 +208,7 @@ type Purse = Int where 0 <= it <= 40
 test "orders are accepted, priced and carried out as a plain model says" (seed: u32, purse: Purse) {
   var game = Game(seed, 20)
   game.cash = 500_000 * purse
-  compare_with_model(edit game, seed)
+  compare_orders_with_model(edit game, seed)
 }
 
 test "so are those in a tower that has only a few bays left" (seed: u32) {
@@ -219,15 +219,15 @@ test "so are those in a tower that has only a few bays left" (seed: u32) {
   // The orders name shafts A to E, so those are short, with room to grow.
   for floor in 0..8 by 2 { game = game.after(:add_shaft(:local, [floor, floor + 1])) }
   for _ in 0..7 { game = game.after(:add_shaft(:express, [0, 8])) }
-  compare_with_model(edit game, seed)
+  compare_orders_with_model(edit game, seed)
 }
 
-fn compare_with_model(edit game: Game, seed: u32) {
+fn compare_orders_with_model(edit game: Game, seed: u32) {
   var model = PlainGame.of(game), rng = random.new(seed)
   for _ in 0..140 {
     order = any_order(edit rng)
     expected = model.after(order)
-    refusal = game.refusal_of(order)
+    refusal = game.why_refused(order)
     expect (refusal is none) == (expected is not none)
     if refusal is some(reply) and model.squeezed_by(order) is some((floor, name)) {
       expect reply
@@ -247,7 +247,7 @@ fn compare_with_model(edit game: Game, seed: u32) {
   }
 }
 
-fn Game.refusal_of(self, order: Order) -> Text? {
+fn Game.why_refused(self, order: Order) -> Text? {
   _ = @after(order) catch e { return "{e}" }
   none
 }

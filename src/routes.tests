@@ -53,16 +53,16 @@ test "then the lower last change wins, and then the one before" {
 }
 
 test "a route is the best of all the ways, whoever is waiting" (sample: SampleTower, seed: u32) {
-  compare_with_model(sample.build(), seed)
+  compare_routes_with_model(sample.build(), seed)
 }
 
 test "so is one in a taller tower, whose cars have few stops" (seed: u32) {
   var rng = random.new(seed)
   tower = draw_tall_tower(edit rng, 14, cars: 8, most_other_stops: 2, percent_express: 50)
-  compare_with_model(tower, seed)
+  compare_routes_with_model(tower, seed)
 }
 
-fn compare_with_model(tower: Tower, seed: u32) {
+fn compare_routes_with_model(tower: Tower, seed: u32) {
   var rng = random.new(seed), landings = nobody_waiting(tower), waiting = List<Call>()
   for _ in 0..rng.below(8) {
     shaft = rng.choice(tower.shafts) else break
