@@ -16,9 +16,9 @@ import ./tower { Misfit }
 
 pub type Session {
   game: Game,
-  earlier: List<Game> = [],  // the game before each of this year's orders
-  last_statement: Text? = none,
+  earlier: List<Game> = [],     // the game before each of this year's orders
   last_day: Statement? = none,  // from a trial or a year's end, whichever came later
+  annual_report: Text? = none,  // last year's, as printed, since writing it goes through every trip
   has_quit: Bool = false,
 }
 
@@ -58,7 +58,7 @@ fn Session.run(edit self, given: Command) -> Text {
     :trips(floor) => @show_trips(floor)
     :route(from, to) => directions.write(@game.tower, from, to)
     :next => @close_year()
-    :statement => @last_statement else "No year has ended yet."
+    :statement => @annual_report else "No year has ended yet."
     :tower => picture.draw(@game.tower, @game.roll)
     :offers => listings.offers(@game)
     :tenants => listings.tenants(@game)
@@ -94,14 +94,14 @@ fn Session.show_trips(self, floor: Floor) -> Text {
 fn Session.close_year(edit self) -> Text {
   heading = "ANNUAL STATEMENT, YEAR {@game.year}"
   closed = @game.close_year()
-  statement = "{heading}\n\n{report.write(closed)}"
+  text = "{heading}\n\n{report.write(closed)}"
   @earlier.clear()
   @last_day = closed
-  @last_statement = statement
+  @annual_report = text
   match @game.ending() {
-    none => "{statement}\n{listings.offers(@game)}"
+    none => "{text}\n{listings.offers(@game)}"
     some(ending) =>
-      "{statement}\n{picture.draw(@game.tower, @game.roll)}\n{farewell(ending, @game.cash)}"
+      "{text}\n{picture.draw(@game.tower, @game.roll)}\n{farewell(ending, @game.cash)}"
   }
 }
 

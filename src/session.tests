@@ -6,9 +6,9 @@ type Small = Int where 0 <= it <= 6
 type ShaftIndex = Int where 0 <= it <= 2
 
 // A line that's well formed, though the game may refuse it.
-data Move { verb: Verb, a: Small, b: Small, shaft: ShaftIndex }
+data Typed { verb: Verb, a: Small, b: Small, shaft: ShaftIndex }
 
-fn Move.line(self) -> Text {
+fn Typed.line(self) -> Text {
   letter = ["A", "B", "C"][@shaft]
   operands = match @verb {
     :build | :lobby | :unlobby | :evict | :trips => "{@a}"
@@ -28,19 +28,19 @@ fn amount_after(reply: Str, label: Str) -> Int? {
   word.replace("$", "").replace(",", "").trim_suffix(".").to_int()
 }
 
-test "whatever the player does, cash follows what was printed" (seed: u8, moves: List<Move>) {
+test "whatever the player does, cash follows what was printed" (seed: u8, lines: List<Typed>) {
   var session = Session(seed, 20)
 
   // Whatever the first offer is, there's room for it.
   expect session.respond("sign 1 1").contains(" takes ")
   var cash = session.game.cash
   var paid: List<Int> = [2_500_000 - cash]
-  for move in moves {
+  for typed in lines {
     if session.is_over() { return }
 
     orders_before = session.earlier.size
-    reply = session.respond(move.line())
-    if move.verb == :next {
+    reply = session.respond(typed.line())
+    if typed.verb == :next {
       rent = amount_after(reply, "Rent collected") else panic("a statement has the rent")
       upkeep = amount_after(reply, "Upkeep") else panic("a statement has the upkeep")
       cash += rent + upkeep
@@ -421,10 +421,10 @@ test "tenants counts the people on all of a tenant's floors, with the bays that 
 
 test "whatever the player does, tenants shows the people who try to come in a trial" (
   seed: u8,
-  moves: List<Move>,
+  lines: List<Typed>,
 ) {
   var session = Session(seed, 20)
-  for line in ["sign 1 1", "build 2", "sign 2 4"] + moves.map(move => move.line()) {
+  for line in ["sign 1 1", "build 2", "sign 2 4"] + lines.map(typed => typed.line()) {
     if not session.is_over() { _ = session.respond(line) }
   }
 
@@ -460,7 +460,7 @@ test "trips shows a floor that the latest day had, though it has been undone sin
 test "whatever is done or undone after a day, trips gives that day for every floor that it had" (
   seed: u8,
   undone: Small,
-  moves: List<Move>,
+  lines: List<Typed>,
 ) {
   var session = Session(seed, 20)
   session.give_all(["build 1", "build 2", "serve A G-7", "sign 1 5"])
@@ -468,8 +468,8 @@ test "whatever is done or undone after a day, trips gives that day for every flo
   that_day = List.filled_by(8, floor => session.respond("trips {floor}"))
 
   for _ in 0..undone { _ = session.respond("undo") }
-  for move in moves.filter(each => each.verb is not :trial | :next) {
-    _ = session.respond(move.line())
+  for typed in lines.filter(each => each.verb is not :trial | :next) {
+    _ = session.respond(typed.line())
   }
 
   for floor in 0..12 {
