@@ -14,10 +14,11 @@ import ./shaft { Floor }
 import ./statement { Statement }
 import ./tower { Misfit }
 
+// The fields that can be read from outside are for the tests that play through a session.
 pub type Session {
-  game: Game,
-  earlier: List<Game> = [],     // the game before each of this year's orders
-  last_day: Statement? = none,  // from a trial or a year's end, whichever came later
+  pub readonly game: Game,
+  pub readonly earlier: List<Game> = [],  // the game before each of this year's orders
+  pub readonly last_day: Statement? = none,  // from a trial or a year's end, whichever came later
   annual_report: Text? = none,  // last year's, as printed, since writing it goes through every trip
   has_quit: Bool = false,
 }

@@ -1,3 +1,4 @@
+import ./playing { amount_after, cramped, give_all, row, zoned }
 import ./sample { every_floor, lease_of, roll_of, tower_of }
 import ./shaft { Floor, Model, Stops }
 import ./verdict { Experience }
@@ -42,4 +43,38 @@ test "one slow car to every floor doesn't spoil a contented tower with two lobbi
   tower = tower_of(47, shafts, [16, 32])
   roll = roll_of(tower, every_floor(47)[1..].map(floor => lease_of(floor, :studio)))
   expect draw_up(tower, roll, 1).accounts.all(account => account.verdict == :content)
+}
+
+test "with one slow car, floor 1's staff walk and its visitors ride" {
+  var session = zoned()
+  give_all(edit session, ["evict 2", "remove B", "serve A G-20"])
+  trial = session.respond("trial")
+  expect [row(trial, "G")[0], row(trial, "1")[0], row(trial, "A")[2]] == ["176", "176", "352"]
+
+  trips = session.respond("trips 1")
+  expect row(trips, "coming to work") == ["24", "24", "0", "0%", "-", "15s"]
+  expect row(trips, "going home") == ["24", "24", "0", "0%", "-", "10s"]
+  expect row(trips, "visitors")[..3] == ["352", "0", "0"]
+
+  lunches = amount_after(trips, "lunch") else panic("some go out to lunch")
+  expect row(trips, "lunch")[1..3] == ["{lunches}", "0"]
+  expect amount_after(trial, "Trips by the stairs:") == 24 + lunches + 24
+}
+
+test "the stairs don't save a firm that's one floor past the last stop" {
+  var session = zoned()
+  expect session.respond("route 4 5") == "There's no way from 4 to 5."
+  give_all(edit session, ["sign 1 5"])
+  expect session.respond("trial").contains(" $0  SHUT OUT\n")
+}
+
+test "a tenant who is shut out of its one bay pays nothing, leaves and costs a star" {
+  var session = cramped()
+  give_all(edit session, ["local 1-2", "serve A,B G,2-4"])
+  expect session.game.reputation == 5
+
+  reply = session.respond("next")
+  expect reply.contains("Crane Clinic (1): \"13 of our people had no way to get upstairs.\"")
+  expect reply.contains(" $0  SHUT OUT\n")
+  expect session.game.roll.on_floor(1) is none and session.game.reputation == 4
 }
