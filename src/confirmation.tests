@@ -1,6 +1,22 @@
 import ./playing { give_all, refusal_of, row, zoned }
 import ./session { Session }
 
+test "a new shaft takes the first free letter, and is announced by it" {
+  var session = Session(1, 20)
+  give_all(edit session, ["local G-2", "remove A"])
+  expect session.respond("local G-3").starts_with("Shaft A is built.")
+}
+
+test "a new shaft takes rent from the floors that it passes" {
+  var session = Session(1, 20)
+  expect session.respond("sign 1 1").starts_with("Crane Clinic takes 1 at $276,640 a year.")
+  expect session.respond("express G,4").ends_with("It takes space that paid $29,120 a year.")
+  expect session.respond("tenants").contains("    1  Crane Clinic   $247,520")
+  expect session.respond("remove B").ends_with("The space it frees will pay $29,120 a year.")
+  give_all(edit session, ["evict 1"])
+  expect session.respond("tenants") == "You have no tenants."
+}
+
 test "a lobby takes rent from a let floor, and a firm that's evicted can't be signed again" {
   var session = Session(1, 20)
   give_all(edit session, ["sign 5 2"])
@@ -80,4 +96,19 @@ test "the floors that a tenant leaves can be moved to, or let" {
       + "That cost $300,000."
   expect session.game.cash == 5_304_000
   give_all(edit session, ["sign 1 4"])
+}
+
+test "letting a floor that no car serves brings a warning, until one does" {
+  var session = Session(1, 20)
+  expect not session.respond("build").contains("Warning")
+  expect session.respond("sign 1 5").lines()[1..]
+    == ["Warning: Crane Clinic (5) has a floor that nobody can reach."]
+  expect not session.respond("serve A G-5").contains("Warning")
+}
+
+test "the warning is for a tenant with even one floor cut off, and for no other" {
+  var session = Session(1, 20)
+  for line in ["sign 1 1", "sign 2 3"] { expect not session.respond(line).contains("Warning") }
+  expect session.respond("serve A G-2,4")
+    == "A now stops at G-2,4.\nWarning: Nakai Mutual (3-4) has a floor that nobody can reach."
 }

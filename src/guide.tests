@@ -1,3 +1,5 @@
+import ./session { Session }
+
 test "the rules quote the figures that the claims and the other tests hold the game to" {
   expect rules().contains(
     each(
@@ -20,4 +22,13 @@ test "the rules quote the figures that the claims and the other tests hold the g
       "sells for 5 years of the profit",
     )
   )
+}
+
+test "help and rules" {
+  var session = Session(1, 20)
+  help = session.respond("help")
+  expect help.contains("serve SHAFTS FLOORS  choose where cars stop")
+  expect help.contains("route FROM TO        see the quickest way")
+  expect help.contains("move FROM TO         move the tenant on a floor")
+  expect session.respond("rules") == rules().trim_end()
 }

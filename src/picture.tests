@@ -1,4 +1,6 @@
+import ./playing { give_all }
 import ./sample { lease_of, roll_of, tower_of }
+import ./session { Session }
 
 test "stops, skipped floors and stacked shafts" {
   var tower = Tower(4)
@@ -28,4 +30,14 @@ test "no shaft is hidden behind one that shares a floor with it" {
         G  A       street
 
     """
+}
+
+test "a transfer lobby opens the floors above it" {
+  var session = Session(1, 20)
+  give_all(edit session, ["build 1", "local 4-5"])
+  expect session.respond("tower").contains("NO WAY HERE")
+  give_all(edit session, ["lobby 4"])
+  expect not session.respond("tower").contains("NO WAY HERE")
+  give_all(edit session, ["unlobby 4"])
+  expect session.respond("tower").contains("NO WAY HERE")
 }

@@ -11,6 +11,14 @@ test "a mistake is explained, and a control character is never repeated" {
   expect refusal_of(edit session, "remove \u{1B}") == "There's no shaft \u{FFFD}."
 }
 
+test "a refused order is explained, and changes nothing" {
+  var session = Session(1, 20)
+  expect refusal_of(edit session, "remove A,Q") == "There's no shaft Q."
+  expect refusal_of(edit session, "build 50") == "That costs more than the $2,500,000 you have."
+  expect refusal_of(edit session, "local G-5") == "The tower has no floor 5."
+  expect session.respond("tower").ends_with("\n    G  A       street")
+}
+
 test "a lobby is built once and taken out once, and nothing is refunded" {
   var session = Session(1, 20)
   expect session.respond("lobby 2") == "People can now change cars on floor 2. That cost $250,000."

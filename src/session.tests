@@ -51,6 +51,33 @@ fn check_year(year: Statement) {
   }
 }
 
+test "a year that has ended can't be undone" {
+  var session = Session(1, 20)
+  give_all(edit session, ["build"])
+  _ = session.respond("next")
+  expect session.respond("undo") == "There's nothing to undo this year."
+}
+
+test "trials and orders that were undone make no difference to the year" {
+  var plain = Session(1, 20)
+  give_all(edit plain, ["sign 2 1"])
+  var wavering = copy plain
+  replies =
+    ["trial", "sign 3 3", "build", "trial", "undo", "undo"].map(line => wavering.respond(line))
+  expect replies.count(reply => reply.starts_with("TRIAL DAY")) == 2
+
+  expect wavering.respond("next") == plain.respond("next") and wavering == plain
+  expect wavering.respond("trips 2").starts_with("Nakai Mutual (1-2) expects trips within 2m40s.")
+}
+
+test "giving a car the stops that it already has makes no difference to the year" {
+  var plain = Session(1, 20)
+  give_all(edit plain, ["build 2", "serve A G-6", "sign 2 1", "sign 5 4", "express G,3-6"])
+  var session = copy plain
+  give_all(edit session, ["serve A G-6"])
+  expect session.respond("next") == plain.respond("next") and session == plain
+}
+
 test "moving there and back costs twice, and makes no difference to the year" {
   var session = zoned()
   var unmoved = copy session
@@ -62,6 +89,19 @@ test "moving there and back costs twice, and makes no difference to the year" {
 test "there's no statement until a year has ended" {
   var session = Session(1, 20)
   expect session.respond("statement") == "No year has ended yet."
+}
+
+test "trips shows the latest day, and statement the latest year" {
+  var session = Session(1, 20)
+  give_all(edit session, ["sign 1 4"])
+  year = session.respond("next")
+  give_all(edit session, ["serve A G-3"])
+  expect session.respond("trial").count("SHUT OUT") == 1
+  expect session.respond("trips 4").contains("of its people had no way to get upstairs.")
+
+  again = session.respond("statement")
+  expect again.starts_with("ANNUAL STATEMENT, YEAR 1\n") and year.starts_with(again)
+  expect not again.contains("SHUT OUT")
 }
 
 test "trips shows a floor that the latest day had, though it has been undone since" {

@@ -1,5 +1,6 @@
-import ./playing { amount_after, cramped, give_all, row, zoned }
+import ./playing { amount_after, cramped, give_all, refusal_of, row, zoned }
 import ./sample { every_floor, lease_of, roll_of, tower_of }
+import ./session { Session }
 import ./shaft { Floor, Model, Stops }
 import ./verdict { Experience }
 
@@ -77,4 +78,13 @@ test "a tenant who is shut out of its one bay pays nothing, leaves and costs a s
   expect reply.contains("Crane Clinic (1): \"13 of our people had no way to get upstairs.\"")
   expect reply.contains(" $0  SHUT OUT\n")
   expect session.game.roll.on_floor(1) is none and session.game.reputation == 4
+}
+
+test "the statement names who is leaving, and their floor is free next year" {
+  var session = Session(1, 20)
+  give_all(edit session, ["sign 1 1", "sign 4 4", "serve A G-3"])
+  year = session.respond("next")
+  expect year.contains("  Zhou Studio (4): \"80 of our people had no way to get upstairs.\"\n")
+  expect year.contains("Rent collected   $276,640\n")
+  expect refusal_of(edit session, "evict 4") == "Nobody rents that floor."
 }
