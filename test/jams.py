@@ -1,8 +1,11 @@
 #!/usr/bin/env python3
-# A day in a tower of 50 full floors takes under a second, however badly its cars are arranged.
+# Plays days in tall, jammed towers on the built program, $PROGRAM. With 50 full floors, each has to
+# take under a second with up to 19 shafts, and under two with up to a hundred. A day with 80 floors
+# isn't timed, and has to reach its statement.
 import contextlib
 import os
 import random
+import re
 import subprocess
 import time
 
@@ -51,26 +54,29 @@ class Game:
         assert self.process.wait() == 0
 
 
-# Returns a game with 50 full floors, and just one car, which stops at all of them.
-def full_tower(lobbies=()):
+# Returns a game with every floor let, and just one car, which stops at all of them. The player saves
+# up in the starting tower, and then lets the new floors while an express serves each zone of them.
+def full_tower(height=50, lobbies=(), years_saving=200, zone=7):
     game = Game()
     game.say("local G-4")
-    for _ in range(200):
+    for _ in range(years_saving):
         game.sign_all(4)
         game.say("next")
 
-    game.say("build 46")
+    game.say(f"build {height - 4}")
     game.say("remove B")
-    for bottom in range(5, 50, 7):
-        game.say(f"express G,{bottom}-{min(bottom + 6, 50)}")
+    bottoms = range(5, height, zone)
+    for bottom in bottoms:
+        game.say(f"express G,{bottom}-{min(bottom + zone - 1, height)}")
     for floor in lobbies:
         assert game.say(f"lobby {floor}").startswith("People can now change")
     while "(vacant)" in game.say("trial"):
         game.say("next")
-        game.sign_all(50)
+        game.sign_all(height)
 
-    assert game.say("remove B,C,D,E,F,G,H").startswith("Removed")
-    assert game.say("serve A G-50").startswith("A now stops")
+    expresses = ",".join("BCDEFGHIJ"[: len(bottoms)])
+    assert game.say(f"remove {expresses}").startswith("Removed")
+    assert game.say(f"serve A G-{height}").startswith("A now stops")
     return game
 
 
@@ -149,7 +155,18 @@ def a_chain_of_short_cars():
     game.end()
 
 
+# The longest queues: thousands wait for one small car, and the day runs long past midnight.
+def one_car_for_80_floors():
+    game = full_tower(height=80, years_saving=400, zone=9)
+    statement = game.say("next")
+    assert statement.startswith("ANNUAL STATEMENT")
+    assert re.search(r"^ *A  local  G-80 ", statement, re.MULTILINE)
+    assert statement.count("DISGUSTED") >= 40
+    game.end()
+
+
 two_cars_and_many_lobbies()
 short_cars_beside_a_jam()
 drawn_towers()
 a_chain_of_short_cars()
+one_car_for_80_floors()
