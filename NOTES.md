@@ -26,9 +26,8 @@ a way, who can take the stairs and where people lunch. These are the rules that 
 README.md leave out.
 
 ### Orders
-- A new shaft or lobby takes space from let floors too, and the tenant's rent and headcount shrink
-  with it. The rent that an order is said to take or free is the full rent, even if the tenant is
-  grumbling.
+- A tenant's headcount shrinks with its rent when a new shaft or lobby takes some of its bays. The
+  rent that an order is said to take or free is the full rent, even if the tenant is grumbling.
 - An order that would leave any let floor with no bays is refused, and the reply names the lowest. For
   a shaft or a lobby it also names the tenant to evict first, but one that doesn't fit at all is told
   that there's no room instead. A vacant floor can give up all its bays, and so can the ground floor,
@@ -55,8 +54,9 @@ README.md leave out.
 - A car sweeps up and then down. Until 11:00, an idle car goes back to its lowest stop.
 - Cars that are letting people in or out on a floor where someone is waiting act before any other sets
   off. The rest choose in order of their letters.
-- A lone caller is left to a car with nobody to carry further whichever way they want to go, within
-  the limits that README.md gives. A second car that has set off is never called back.
+- README.md says when a lone caller is left to a car. That car has to be able to take them, which one
+  with nobody to carry further can do whichever way they want to go. A second car that has set off is
+  never called back.
 
 ### What's shown
 - `tenants` gives the staff and visitors for all of a tenant's floors, with the bays that they have
@@ -74,9 +74,7 @@ README.md leave out.
   "Door to door" covers them all.
 - `route` gives a visitor's way, and says so if staff would walk instead. Its time is the reckoning.
   It lists all the cars for each ride, with AA after Z.
-- A trial plays a different day from the one that's judged, and changes nothing.
 
 ### The ending
 - The sale counts each tenant who is staying at the rent in the last statement, so 90% for one who
   is grumbling. A tower that makes a loss sells for nothing.
-- A game isn't saved. The end of the input ends it.

@@ -81,3 +81,37 @@ test "a game of one year, from the welcome to the sale" with scenarios {
       """
   })
 }
+
+test "the first year in README.md prints what it shows" with scenarios {
+  with_game(() => {
+    output = transcript(["sign 1 1", "sign 5 2", "build 2", "local G,5-6", "sign 2 5", "next"])
+    expect output.contains(
+      "\nShaft B is built. That cost $234,000. It takes space that paid $51,520 a year.\n"
+    )
+
+    statement = """
+      ANNUAL STATEMENT, YEAR 1
+
+      Floor  Calls  Avg wait  Longest  Tenant           Slow trips      Rent  Mood
+          6    134       14s      44s  Nakai Mutual             0%  $463,600  content
+          5    139       12s      38s    "
+          4    137       15s      46s  Mensah Software          0%  $665,280  content
+          3    135       13s      46s    "
+          2    153       14s    1m08s    "
+          1    198        9s    1m59s  Crane Clinic             1%  $262,080  content
+          G    863        9s      56s
+
+      Shaft  Car    Stops  Riders  Avg wait  Longest
+          A  local  G-4      1213       10s    1m59s
+          B  local  G,5-6     546       12s      44s
+      Trips by the stairs: 175
+
+      Nobody is leaving.
+
+      Rent collected  $1,390,960
+      Upkeep           -$410,000
+      Profit            $980,960
+      """
+    expect output.contains(statement)
+  })
+}
