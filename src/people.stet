@@ -43,7 +43,12 @@ pub fn plan_day(tower: Tower, roll: RentRoll, seed: Int) -> List<Person> {
 
   // The lower floors go first, and so get the canteens' meals first.
   var people = List<Person>(), canteens = Canteens(tower, roll)
-  for lease in roll.leases.sorted_by(each => each.floor) {
+  leases = roll.leases.sorted_by(each => each.floor)
+  for done, lease in leases {
+    invariant every earlier in leases[..done] {
+      is_staffed(people, tower, earlier, earlier.tenant.floors)
+    }
+
     people.append(plan_tenant(edit canteens, tower, lease, seed))
   }
 
