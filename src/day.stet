@@ -54,6 +54,7 @@ pub fn play(tower: Tower, people: [Person]) -> List<Trip> {
 
   var dispatcher = Dispatcher(tower), now = 0s
   for index in 0..people.size {
+    // Those who are turned away are all recorded here, before any car moves.
     invariant every person in people[..index] { gets_in_or_is_recorded(person, tower, day.trips) }
 
     day.admit(index)
@@ -61,6 +62,8 @@ pub fn play(tower: Tower, people: [Person]) -> List<Trip> {
 
   while earlier(day.turns.peek()?.time, dispatcher.next_event(now)) is some(next) {
     invariant day.tower == tower and day.people() == people
+
+    // Each ride that the dispatcher gives is in one of this tower's cars.
     invariant dispatcher.shafts() == tower.shafts
 
     now = next

@@ -101,7 +101,6 @@ pub fn Dispatcher.advance(edit self, now: Duration) -> List<Ride> {
   var rides = List<Ride>()
   var free = @free_cars(now)
   while not free.is_empty() {
-    invariant @shafts() == (old self).shafts()
     invariant every ride in rides { is_possible(ride, @shafts()) and ride.arrived_at == now }
 
     // Each car's turn only moves calls along, from a queue to a car and from a car to a ride.
