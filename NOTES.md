@@ -51,7 +51,8 @@ README.md leave out.
 - Staff of a tenant with several floors go to meetings between them.
 
 ### Cars
-- A car sweeps up and then down. Until 11:00, an idle car goes back to its lowest stop.
+- A shaft has one car, which sweeps up and then down. Until 11:00, an idle car goes back to its lowest
+  stop.
 - Cars that are letting people in or out on a floor where someone is waiting act before any other sets
   off. The rest choose in order of their letters.
 - README.md says when a lone caller is left to a car. That car has to be able to take them, which one
